@@ -1,0 +1,46 @@
+// A slow, plain model of pyramids, written from the spec. It calls none of the program's code.
+import ./pyramid { Brick }
+
+pub fn brick_at(level: Size, place: Size) -> Brick { Brick { level, place } }
+
+pub fn all_bricks(rows: Int) -> List<Brick> {
+  var all = List<Brick>()
+  for level in 0..rows {
+    for place in 0..rows - level { all.push(brick_at(level, place)) }
+  }
+
+  all
+}
+
+// The number in a brick of the pyramid that stands on this row.
+pub fn number_in(brick: Brick, bottom: [Int]) -> Int {
+  if brick.level == 0 { return bottom[brick.place] }
+  number_in(brick_at(brick.level - 1, brick.place), bottom)
+    + number_in(brick_at(brick.level - 1, brick.place + 1), bottom)
+}
+
+// Every way to choose this many of the bricks.
+pub fn choices(bricks: [Brick], count: Int) -> List<List<Brick>> {
+  if count == 0 { return [List<Brick>()] }
+  if bricks.is_empty() { return [] }
+  choices(bricks[1..], count - 1).map(rest => rest + [bricks[0]]) + choices(bricks[1..], count)
+}
+
+fn determinant(matrix: [List<Int>]) -> Int {
+  if matrix.is_empty() { return 1 }
+  var total = 0
+  for column, entry in matrix[0] {
+    if entry == 0 { continue }
+    minor = matrix[1..].map(row => row[..column] + row[column + 1..])
+    total += (if column % 2 == 0 { entry } else { -entry }) * determinant(minor)
+  }
+
+  total
+}
+
+// Whether these bricks' equations have just one solution, with no equation to spare.
+pub fn is_basis(rows: Size, shown: [Brick]) -> Bool {
+  units = List.filled_by(rows, one => List.filled_by(rows, at => if at == one { 1 } else { 0 }))
+  shown.size == rows
+    and determinant(shown.map(brick => units.map(unit => number_in(brick, unit)))) != 0
+}
