@@ -44,3 +44,23 @@ pub fn is_basis(rows: Size, shown: [Brick]) -> Bool {
   shown.size == rows
     and determinant(shown.map(brick => units.map(unit => number_in(brick, unit)))) != 0
 }
+
+pub fn numbers_in(shown: [Brick], bottom: [Int]) -> Map<Brick, Int> {
+  Map.of(shown, brick => (brick, number_in(brick, bottom)))
+}
+
+// The bricks that a pupil can reach from these by adding, and by subtracting if that's allowed.
+pub fn reach(rows: Int, shown: [Brick], may_subtract: Bool) -> Set<Brick> {
+  var known = Set.of(shown)
+  for _ in all_bricks(rows) {
+    for above in all_bricks(rows).filter(brick => brick.level > 0) {
+      left = brick_at(above.level - 1, above.place)
+      right = brick_at(above.level - 1, above.place + 1)
+      if known.has(left) and known.has(right) { known.add(above) }
+      if may_subtract and known.has(above) and known.has(left) { known.add(right) }
+      if may_subtract and known.has(above) and known.has(right) { known.add(left) }
+    }
+  }
+
+  known
+}
