@@ -64,3 +64,10 @@ pub fn reach(rows: Int, shown: [Brick], may_subtract: Bool) -> Set<Brick> {
 
   known
 }
+
+// The name of the method that these clues call for.
+pub fn method_for(rows: Int, shown: [Brick]) -> Str {
+  count = all_bricks(rows).size
+  if reach(rows, shown, may_subtract: false).size == count { return "adding" }
+  if reach(rows, shown, may_subtract: true).size == count { "backward" } else { "unknown" }
+}

@@ -1,0 +1,91 @@
+// Works a puzzle from its clues alone, by the simplest method that does the job.
+import ./algebra { Algebra }
+import ./arithmetic { Step, fill_in, has_no_step, is_complete }
+import ./pyramid { Brick, Numbers, Pyramid, Rows, bricks, fits }
+
+pub type Method = adding | backward | unknown
+
+pub data Solution {
+  opening: List<Step>,  // as far as adding and subtracting go
+  algebra: Algebra?,    // none if that's all the way
+  closing: List<Step>,  // the rest, once x is known
+  numbers: Numbers,     // every brick
+}
+
+pub fn Solution.method(self) -> Method {
+  if @algebra is not none {
+    :unknown
+  } else if @opening.any(step => step.operation is :subtract) {
+    :backward
+  } else {
+    :adding
+  }
+}
+
+// The solution gives every brick of this pyramid, and each line of its working is true.
+pub spec fn solves(solution: Solution, pyramid: Pyramid) -> Bool {
+  fits(pyramid, solution.numbers)
+    and (every brick: Brick {
+      if brick.is_within(pyramid.rows) { solution.numbers.has(brick) }
+    })
+    and (every step in solution.opening { arithmetic.is_true_of(step, pyramid) })
+    and (if solution.algebra is some(working) { algebra.is_true_of(working, pyramid) })
+    and (every step in solution.closing { arithmetic.is_true_of(step, pyramid) })
+}
+
+// `reached` has all the clues and lacks a brick, and no step leads out of it. So a pupil who adds
+// and subtracts in any order stays inside it, and never finishes.
+pub spec fn is_dead_end(rows: Int, clues: Numbers, reached: Numbers) -> Bool {
+  (every brick: Brick {
+    if clues.has(brick) { reached.has(brick) }
+  })
+    and has_no_step(rows, reached)
+    and any brick: Brick { brick.is_within(rows) and not reached.has(brick) }
+}
+
+pub spec fn gets_stuck(rows: Int, clues: Numbers) -> Bool {
+  any reached: Numbers { is_dead_end(rows, clues, reached) }
+}
+
+// Returns none unless adding, subtracting and at most one unknown find every brick.
+pub fn solve(rows: Rows, clues: Numbers) -> Solution? {
+  claim if result is some(solution) {
+    every pyramid: Pyramid {
+      if pyramid.rows == rows and fits(pyramid, clues) { solves(solution, pyramid) }
+    }
+  }
+
+  claim if not gets_stuck(rows, clues) { result is some(solution) and solution.algebra is none }
+
+  var known = copy clues
+  opening = fill_in(rows, edit known)
+  if is_complete(rows, known) {
+    return Solution { opening, algebra: none, closing: [], numbers: known }
+  }
+
+  prove is_dead_end(rows, clues, known)
+  working = try shortest_algebra(rows, known)
+  known[working.unknown] = working.x
+  closing = fill_in(rows, edit known)
+  if not is_complete(rows, known) { return none }
+  Solution { opening, algebra: working, closing, numbers: known }
+}
+
+// Tries each empty brick as the unknown, and keeps the one that takes the fewest lines.
+fn shortest_algebra(rows: Rows, known: Numbers) -> Algebra? {
+  claim if result is some(working) {
+    every pyramid: Pyramid {
+      if pyramid.rows == rows and fits(pyramid, known) { algebra.is_true_of(working, pyramid) }
+    }
+  }
+
+  var best: Algebra? = none
+  for brick in bricks(rows) {
+    if known.has(brick) { continue }
+    working = algebra.solve_for(rows, known, brick) else continue
+    if best is some(shortest) and shortest.sums.size <= working.sums.size { continue }
+    best = working
+  }
+
+  best
+}
