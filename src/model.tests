@@ -71,3 +71,20 @@ pub fn method_for(rows: Int, shown: [Brick]) -> Str {
   if reach(rows, shown, may_subtract: false).size == count { return "adding" }
   if reach(rows, shown, may_subtract: true).size == count { "backward" } else { "unknown" }
 }
+
+// Every row of this many numbers from 1 to `largest`.
+pub fn all_rows(size: Int, largest: Int) -> List<List<Int>> {
+  if size == 0 { return [List<Int>()] }
+  all_rows(size - 1, largest).flat_map(row => List.filled_by(largest, at => row + [at + 1]))
+}
+
+// Whether, among the pyramids on these bottom rows, each clue can change while the others stay.
+pub fn needs_every_clue(clues: Map<Brick, Int>, bottoms: [List<Int>]) -> Bool {
+  var needed = Set<Brick>()
+  for bottom in bottoms {
+    changed = clues.keys().filter(brick => number_in(brick, bottom) != clues[brick])
+    if changed is [brick] { needed.add(brick) }
+  }
+
+  needed.size == clues.size
+}

@@ -1,0 +1,80 @@
+// A pyramid with gaps. Only a fair one can be built.
+import ./elimination { Clue }
+import ./pyramid { Brick, Numbers, Pyramid, fits }
+import ./solver { Solution, gets_stuck, solve, solves }
+
+// The rival agrees with every clue but this one, so this one can't follow from the others.
+pub spec fn differs_only_at(rival: Pyramid, clues: Numbers, brick: Brick) -> Bool {
+  every shown, number in clues {
+    shown.is_within(rival.rows) and (rival.at(shown) == number) == (shown != brick)
+  }
+}
+
+pub spec fn is_needed(rows: Int, clues: Numbers, brick: Brick) -> Bool {
+  any rival: Pyramid { rival.rows == rows and differs_only_at(rival, clues, brick) }
+}
+
+pub type Puzzle {
+  pub readonly pyramid: Pyramid,
+  pub readonly clues: Numbers,
+  pub readonly solution: Solution,
+}
+  claim fits(@pyramid, @clues)
+  // The revealed bricks determine every other brick.
+  claim every other: Pyramid {
+    if other.rows == @pyramid.rows and fits(other, @clues) {
+      every brick: Brick {
+        if brick.is_within(other.rows) { other.at(brick) == @pyramid.at(brick) }
+      }
+    }
+  }
+  // No revealed brick follows from the others.
+  claim every brick, _ in @clues { is_needed(@pyramid.rows, @clues, brick) }
+  // The key is right.
+  claim solves(@solution, @pyramid)
+  // It's labeled as needing an unknown only when adding and subtracting get stuck.
+  claim if @solution.method() is :unknown { gets_stuck(@pyramid.rows, @clues) }
+
+// Reveals the picked bricks. Returns none if they don't lead to a solution, or if one of them
+// follows from the others.
+pub fn Puzzle.new(pyramid: Pyramid, picked: [Clue]) -> Puzzle? {
+  require every clue in picked { clue.brick.is_within(pyramid.rows) }
+  claim if result is some(puzzle) { puzzle.pyramid == pyramid }
+
+  var clues = Numbers()
+  for clue in picked {
+    invariant every brick, _ in clues { picked.any(each_clue => each_clue.brick == brick) }
+
+    clues[clue.brick] = pyramid.at(clue.brick)
+  }
+
+  for at, clue in picked {
+    invariant every checked in picked[..at] { is_needed(pyramid.rows, clues, checked.brick) }
+
+    if not has_rival(pyramid, clues, clue) { return none }
+  }
+
+  solution = try solve(pyramid.rows, clues)
+  Puzzle { pyramid, clues, solution }
+}
+
+// Elimination shows that no clue is a combination of the others. But the others may still force
+// it, by leaving no room for another positive whole number. So this looks for a second pyramid, one
+// nudge away in either direction. If neither is positive, none that's further away is.
+fn has_rival(pyramid: Pyramid, clues: Numbers, clue: Clue) -> Bool {
+  claim if result { is_needed(pyramid.rows, clues, clue.brick) }
+
+  for direction in [1, -1] {
+    bottom = List.filled_by(pyramid.rows, at => pyramid.bottom()[at] + direction * clue.nudge[at])
+    rival = Pyramid.on(bottom) else continue
+    if clues.all(
+      (shown, number) => shown.is_within(rival.rows)
+        and (rival.at(shown) == number) == (shown != clue.brick)
+    ) {
+      prove differs_only_at(rival, clues, clue.brick)
+      return true
+    }
+  }
+
+  false
+}
