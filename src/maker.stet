@@ -1,0 +1,135 @@
+// Searches for three versions of a puzzle that share a top number. It only proposes pyramids and
+// clues: Puzzle.new decides whether they're fair, and the solver decides their label.
+import random
+import ./elimination { pick_clues, weighted_sum, weights }
+import ./puzzle { Puzzle }
+import ./pyramid { Brick, Pyramid, Rows, bricks, top_brick }
+import ./solver { Method }
+
+// A longer number wouldn't be legible on a brick of the tallest pyramid.
+pub const max_top = 1_000_000
+
+// The search picks the best of this many fair puzzles, unless it runs out of attempts first.
+const shortlist_size = 20
+const max_attempts = 50_000
+
+pub type Top = Int where 1 <= it <= max_top
+
+pub data Versions { adding: Puzzle, backward: Puzzle, unknown: Puzzle }
+
+pub fn Versions.by(self, method: Method) -> read Puzzle {
+  match method {
+    :adding => @adding
+    :backward => @backward
+    :unknown => @unknown
+  }
+}
+
+pub type TopTooSmall { pub top: Top, pub rows: Rows }
+
+// The top of a pyramid that stands on ones.
+pub fn smallest_top(rows: Rows) -> Top { 1 << (rows - 1) }
+
+// From here up, fair puzzles are common enough that the search can be relied on.
+pub fn roomy_top(rows: Rows) -> Top { 4 * smallest_top(rows) }
+
+// It remembers what it has made, so as not to repeat itself.
+pub type Maker {
+  pub readonly rows: Rows,
+  rng: random.Rng,
+  used_bottoms: Set<List<Int>> = Set(),
+  used_layouts: Set<List<Bool>> = Set(),
+}
+
+pub fn Maker.new(rows: Rows, seed: Int) -> Maker { Maker { rows, rng: random.new(seed) } }
+
+// A top for a teacher who didn't name one.
+pub fn Maker.any_top(edit self) -> Top { @rng.between(roomy_top(@rows), 3 * roomy_top(@rows)) }
+
+pub fn Maker.versions(edit self, top: Top) -> Versions {
+  claim if succeeds {
+    every method: Method {
+      result.by(method).pyramid.top() == top and result.by(method).solution.method() == method
+    }
+  }
+
+  if top < smallest_top(@rows) { fail TopTooSmall { top, rows: @rows } }
+
+  // The scarcest kind goes first, while it has every bottom row to choose from.
+  unknown = @search(top, :unknown)
+  backward = @search(top, :backward)
+  adding = @search(top, :adding)
+  Versions { adding, backward, unknown }
+}
+
+fn Maker.search(edit self, top: Top, method: Method) -> Puzzle {
+  claim if succeeds {
+    result.pyramid.top() == top and result.solution.method() == method
+  }
+
+  var shortlist = List<Puzzle>()
+  for _ in 0..max_attempts {
+    pyramid = random_pyramid(edit @rng, @rows, top)
+    clues = pick_clues(@rows, candidates(edit @rng, @rows, method))
+    puzzle = Puzzle.new(pyramid, clues) else continue
+    if puzzle.solution.method() == method { shortlist.push(puzzle) }
+    if shortlist.size == shortlist_size { break }
+  }
+
+  best = shortlist.min_by(puzzle => @dullness(puzzle)) else fail TopTooSmall { top, rows: @rows }
+  @used_bottoms.add(best.pyramid.bottom())
+  @used_layouts.add(layout(best))
+  best
+}
+
+// Ranks fair puzzles, with the worst fault first.
+fn Maker.dullness(self, puzzle: Puzzle) -> (Bool, Bool, Bool, Int) {
+  numbers = puzzle.solution.numbers.values()
+  steps = puzzle.solution.opening
+  is_mostly_adding = puzzle.solution.method() is :backward
+    and 2 * steps.count(step => step.operation is :add) > steps.size
+  (
+    @used_bottoms.has(puzzle.pyramid.bottom()),
+    is_mostly_adding,
+    @used_layouts.has(layout(puzzle)),
+    numbers.size - Set.of(numbers).size,
+  )
+}
+
+// Which bricks are revealed.
+fn layout(puzzle: Puzzle) -> List<Bool> {
+  bricks(puzzle.pyramid.rows).map(brick => puzzle.clues.has(brick))
+}
+
+// The bricks to offer as clues, in order. Adding can't find a brick of the bottom row, so that
+// version has no choice. The others start from the top.
+fn candidates(edit rng: random.Rng, rows: Rows, method: Method) -> List<Brick> {
+  if method is :adding { return bricks(rows).filter(brick => brick.level == 0) }
+  var lower = bricks(rows).filter(brick => brick != top_brick(rows))
+  rng.shuffle(edit lower)
+  [top_brick(rows)] + lower
+}
+
+// Starts from a row of ones, and shares out the rest of the top in random proportions.
+fn random_pyramid(edit rng: random.Rng, rows: Rows, top: Top) -> Pyramid {
+  require top >= smallest_top(rows)
+  claim result.top() == top
+
+  counts = weights(rows, top_brick(rows))
+  shares = List.filled_by(rows, _ => rng.between(1, 1000))
+  spare = top - smallest_top(rows)
+  var bottom = shares.map(share => 1 + spare * share / weighted_sum(counts, shares))
+
+  // Rounding down leaves a little over. The corners count once each, so it can always be placed.
+  var left_over = top - weighted_sum(counts, bottom)
+  while left_over > 0 {
+    at = rng.below(rows)
+    if counts[at] > left_over { continue }
+    bottom[at] += 1
+    left_over -= counts[at]
+  }
+
+  pyramid = Pyramid.on(bottom) else panic("the row only grew from ones")
+  if pyramid.top() != top { panic("the weights give the top") }
+  pyramid
+}
