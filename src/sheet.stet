@@ -1,0 +1,44 @@
+// Draws the pupil's sheet. It's given only the clues, so it has no answers to give away.
+import markup
+import ./drawing { Area, Style, Wall, faint, gray, rule, text }
+import ./page { Page, theme }
+import ./pyramid { Numbers }
+import ./solver { Method }
+
+const line_spacing = 90
+
+table advice(method: Method) -> Str {
+  :adding   => "Start at the bottom, and add your way up to the top."
+  :backward => "If you know a brick and one beneath it, subtract to find the other."
+  :unknown  => "Add and subtract until you get stuck. Then call an empty brick x, and add up to an equation."
+}
+
+pub fn draw(page: Page, puzzles: [Numbers]) -> Text {
+  cells = List.filled_by(puzzles.size, at => draw_puzzle(page, page.cell(at), puzzles[at]))
+  page.finish("Number pyramids", draw_heading(page), cells)
+}
+
+fn draw_heading(page: Page) -> Html {
+  area = page.heading()
+  rule_text = "Each brick is the sum of the two beneath it. Fill in the empty bricks."
+  Html.join([
+    text(area.right() - 640, area.y + 110, "Name", Style { size: 38, color: gray, anchor: :end }),
+    rule(area.right() - 620, area.y + 115, 620, gray, 2),
+    text(area.x, area.y + 230, rule_text, Style { size: 40 }),
+    text(area.x, area.y + 290, advice(page.method), Style { size: 40 }),
+  ])
+}
+
+// A pyramid, above lines for the pupil's working.
+fn draw_puzzle(page: Page, cell: Area, clues: Numbers) -> Html {
+  wall = Wall.within(Area { ..cell, height: cell.height * 3 / 5 }, page.rows)
+  largest = clues.values().max() else panic("a puzzle has clues")
+  style = Style { size: wall.number_size(largest), weight: :bold }
+  var parts: List<Html> = [wall.draw(clues.keys(), theme(page.method).tint)]
+  for brick, number in clues { parts.push(wall.write(brick, number, style)) }
+  for y in wall.bottom() + line_spacing + 20..=cell.bottom() by line_spacing {
+    parts.push(rule(cell.x, y, cell.width, faint, 2))
+  }
+
+  Html.join(parts)
+}
