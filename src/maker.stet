@@ -43,8 +43,12 @@ pub type Maker {
 
 pub fn Maker.new(rows: Rows, seed: Int) -> Maker { Maker { rows, rng: random.new(seed) } }
 
-// A top for a teacher who didn't name one.
-pub fn Maker.any_top(edit self) -> Top { @rng.between(roomy_top(@rows), 3 * roomy_top(@rows)) }
+// Different tops, in rising order, for a teacher who didn't name any.
+pub fn Maker.any_tops(edit self, count: Size) -> List<Top> {
+  lowest = roomy_top(@rows)
+  choices: List<Top> = List.filled_by(2 * lowest, at => lowest + at)
+  @rng.sample(choices, count).sorted()
+}
 
 pub fn Maker.versions(edit self, top: Top) -> Versions {
   claim if succeeds {

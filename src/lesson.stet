@@ -1,0 +1,47 @@
+// Turns a teacher's request into finished pages.
+import ./maker { Maker, Top, roomy_top }
+import ./page { Grid, Page, Paper }
+import ./pyramid { Rows }
+import ./sheet
+import ./solver { Method }
+
+// With no tops, the lesson fills one page with tops of its own.
+pub data Request { tops: List<Top>, rows: Rows, paper: Paper, seed: Int }
+
+pub data File { name: Text, svg: Text }
+
+// One page of one version.
+pub data Handout { sheet: File }
+
+pub data Lesson { tops: List<Top>, handouts: List<Handout> }
+
+pub fn prepare(request: Request) -> Lesson {
+  Request { rows, paper, seed, .. } = request
+  var search = Maker.new(rows, seed), tops = copy request.tops
+  if tops.is_empty() {
+    tops = search.any_tops(Grid.fullest(rows, roomy_top(rows)).size())
+  }
+
+  all_versions = tops.map(top => search.versions(top))
+
+  largest = tops.max() else panic("there's at least one top")
+  grid = Grid.fullest(rows, largest).for_only(tops.size)
+  var handouts = List<Handout>()
+  for method in Method.all {
+    var number = 0
+    for on_page in all_versions.chunks(grid.size()) {
+      number += 1
+      page = Page { paper, rows, grid, method, number, seed }
+      puzzles = on_page.map(versions => copy versions.by(method))
+      suffix = if number == 1 { ".svg" } else { "-{number}.svg" }
+      handouts.push(Handout {
+        sheet: File {
+          name: "{method.name}{suffix}",
+          svg: sheet.draw(page, puzzles.map(puzzle => puzzle.clues)),
+        },
+      })
+    }
+  }
+
+  Lesson { tops, handouts }
+}
