@@ -1,4 +1,5 @@
 // Turns a teacher's request into finished pages.
+import ./key
 import ./maker { Maker, Top, roomy_top }
 import ./page { Grid, Page, Paper }
 import ./pyramid { Rows }
@@ -11,7 +12,7 @@ pub data Request { tops: List<Top>, rows: Rows, paper: Paper, seed: Int }
 pub data File { name: Text, svg: Text }
 
 // One page of one version.
-pub data Handout { sheet: File }
+pub data Handout { sheet: File, key: File }
 
 pub data Lesson { tops: List<Top>, handouts: List<Handout> }
 
@@ -39,6 +40,7 @@ pub fn prepare(request: Request) -> Lesson {
           name: "{method.name}{suffix}",
           svg: sheet.draw(page, puzzles.map(puzzle => puzzle.clues)),
         },
+        key: File { name: "{method.name}-key{suffix}", svg: key.draw(page, puzzles) },
       })
     }
   }

@@ -8,7 +8,7 @@ import ./page { Paper }
 import ./pyramid { Rows }
 
 // Makes three sheets of number pyramids: adding only, working backward and using an unknown. Each
-// sheet has one pyramid for each TOP. With no TOP, it picks enough to fill a page.
+// has a worked key, and one pyramid for each TOP. With no TOP, it picks enough to fill a page.
 data Options {
   tops: List<Top>,
   rows: Rows = 4,      // how tall each pyramid is
@@ -26,7 +26,10 @@ const fresh_seeds = 1_000_000
 
 fn save(folder: Path, handouts: [Handout]) {
   io.make_folders(folder)
-  for handout in handouts { io.save("{folder}/{handout.sheet.name}", handout.sheet.svg) }
+  for handout in handouts {
+    io.save("{folder}/{handout.sheet.name}", handout.sheet.svg)
+    io.save("{folder}/{handout.key.name}", handout.key.svg)
+  }
 }
 
 fn report_too_small(problem: TopTooSmall) -> u8 {
@@ -47,6 +50,10 @@ fn main() -> u8 {
 
   Console.print("Tops: {prepared.tops.map(top => "{top}").join(" ")}")
   Console.print("Seed: {seed}")
-  for handout in prepared.handouts { Console.print("{folder}/{handout.sheet.name}") }
+  for handout in prepared.handouts {
+    Console.print("{folder}/{handout.sheet.name}")
+    Console.print("{folder}/{handout.key.name}")
+  }
+
   0
 }

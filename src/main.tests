@@ -13,15 +13,18 @@ fn tops_on(path: Str, rows: Rows) -> List<Int> {
   read_pyramids(saved(path)).map(drawn => drawn.numbers[brick_at(rows - 1, 0)])
 }
 
-test "it saves the three versions, and lists them" with scenarios {
+test "it saves the three versions with their keys, and lists them" with scenarios {
   with_tool(() => {
     expect run_command("100 60 --seed 7") == CommandResult {
       stdout: """
         Tops: 100 60
         Seed: 7
         sheets/adding.svg
+        sheets/adding-key.svg
         sheets/backward.svg
+        sheets/backward-key.svg
         sheets/unknown.svg
+        sheets/unknown-key.svg
 
         """,
     }
@@ -49,6 +52,7 @@ test "tops that don't fit go on further pages" with scenarios {
     expect run_command("41 42 43 44 45 --paper letter").exit_code == 0
     expect tops_on("sheets/unknown.svg", 4) == [41, 42, 43, 44]
     expect tops_on("sheets/unknown-2.svg", 4) == [45]
+    expect tops_on("sheets/adding-key-2.svg", 4) == [45]
     expect saved("sheets/unknown-2.svg").contains(`width="215.9mm" height="279.4mm"`)
   })
 }

@@ -26,9 +26,8 @@ pub data Grid { across: Int, down: Int }
 
 // The most that leave a pupil room to write numbers up to `largest`, and the key room to explain.
 pub fn Grid.fullest(rows: Rows, largest: Int) -> Grid {
-  brick_width = max(170, 35 * "{largest}".size + 30)
   Grid {
-    across: if rows * brick_width <= 860 { 2 } else { 1 },
+    across: if rows <= 4 and largest < 10_000 { 2 } else { 1 },
     down: match rows {
       3 => 3
       4..=6 => 2

@@ -1,7 +1,7 @@
 import ./pyramid { max_rows, min_rows }
 
 test "small pyramids share a page, and tall or long-numbered ones get more room" {
-  expect [3, 4, 5, 6, 7, 8].map(rows => Grid.fullest(rows, 999).size()) == [6, 4, 4, 2, 1, 1]
+  expect [3, 4, 5, 6, 7, 8].map(rows => Grid.fullest(rows, 999).size()) == [6, 4, 2, 2, 1, 1]
   expect Grid.fullest(4, 100_000) == Grid { across: 1, down: 2 }
 }
 

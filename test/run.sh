@@ -6,6 +6,7 @@ set -eu
 grep -qx 'Tops: 100' printed
 for version in adding backward unknown; do
   grep -q '</svg>' "sheets/$version.svg"
+  grep -q '>100<' "sheets/$version-key.svg"
 done
 
 # The tallest pyramids, at the smallest top that's promised and at the largest that's allowed.
