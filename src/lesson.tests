@@ -1,0 +1,139 @@
+// Marks the finished pages as a teacher would, from nothing but their SVG and the model.
+import ./model { all_bricks, brick_at, is_basis, method_for, numbers_in }
+import ./pyramid { Brick, max_rows, min_rows }
+import ./reader { Drawn, labels_in, read_pyramids }
+
+// Works out one side of an equation, such as "(2x + 4) + 7", "E + F" or "24 ÷ 3".
+fn evaluate(side: Str, drawn: Drawn, x: Int) -> Int {
+  var total = 0, sign = "+"
+  for word in side.words() {
+    if word is "+" | "−" | "÷" {
+      sign = word
+      continue
+    }
+
+    term = word.trim_prefix("(").trim_suffix(")")
+    value = if drawn.letters.get(term) is some(brick) {
+      drawn.numbers[brick]
+    } else if term == "x" {
+      x
+    } else if term.strip_suffix("x") is some(count) {
+      x * (count.to_int() else panic("not a multiple of x"))
+    } else {
+      term.to_int() else panic("not a number")
+    }
+
+    if sign == "÷" { expect total % value == 0 }
+    total = if sign == "+" {
+      total + value
+    } else if sign == "−" {
+      total - value
+    } else {
+      total / value
+    }
+  }
+
+  total
+}
+
+// The calculations that would give this brick, from two known bricks that touch it.
+fn ways_to_find(brick: Brick, known: Map<Brick, Int>) -> List<Text> {
+  var ways = List<Text>()
+  for above in all_bricks(max_rows).filter(other => other.level > 0) {
+    left = brick_at(above.level - 1, above.place)
+    right = brick_at(above.level - 1, above.place + 1)
+    for (found, first, sign, second) in [
+      (above, left, "+", right),
+      (left, above, "−", right),
+      (right, above, "−", left),
+    ] {
+      if found == brick and known.has(first) and known.has(second) {
+        ways.push("{known[first]} {sign} {known[second]}")
+      }
+    }
+  }
+
+  ways
+}
+
+// Follows the working from the clues, a line at a time, and returns the numbers that it finds.
+fn follow_working(clues: Map<Brick, Int>, drawn: Drawn) -> Map<Brick, Int> {
+  var known = copy clues, in_terms_of_x = Set<Brick>(), x = 0
+  for line in drawn.lines {
+    if line.words.strip_prefix("Stuck, so let ") is some(rest) {
+      brick = drawn.letters[rest.trim_suffix(" = x.")]
+      expect not known.has(brick)
+      expect all_bricks(max_rows).all(gap => known.has(gap) or ways_to_find(gap, known).is_empty())
+      in_terms_of_x.add(brick)
+      x = drawn.numbers[brick]
+      continue
+    }
+
+    sides = line.words.trim_prefix("So ").trim_suffix(".").split_text(" = ").list()
+    expect Set.of(sides.map(side => evaluate(side, drawn, x))).size == 1
+    brick = drawn.letters.get(sides[0]) else continue
+    if line.words.starts_with("So ") {
+      expect in_terms_of_x.has(brick)
+      known[brick] = x
+    } else if line.words.contains("x") {
+      for below in [brick.place, brick.place + 1].map(place => brick_at(brick.level - 1, place)) {
+        expect known.has(below) or in_terms_of_x.has(below)
+      }
+
+      in_terms_of_x.add(brick)
+    } else {
+      expect not known.has(brick) and ways_to_find(brick, known).has(sides[1])
+      known[brick] = drawn.numbers[brick]
+    }
+  }
+
+  known
+}
+
+table method_labeled(words: Str) -> Str? {
+  "Adding only"      => "adding"
+  "Working backward" => "backward"
+  "Using an unknown" => "unknown"
+  else               => none
+}
+
+fn methods_named_on(file: File) -> List<Text> {
+  labels_in(file.svg).filter_map(label => method_labeled(label.words).map(name => "{name}"))
+}
+
+fn mark(request: Request) {
+  rows = request.rows
+  var tops_by_method = Map<Text, List<Int>>()
+  for handout in prepare(request).handouts {
+    puzzles = read_pyramids(handout.sheet.svg)
+    answers = read_pyramids(handout.key.svg)
+    expect puzzles.size == answers.size
+    for at, answer in answers {
+      bottom = List.filled_by(rows, place => answer.numbers[brick_at(0, place)])
+      expect bottom.all(number => number >= 1)
+      expect answer.numbers == numbers_in(all_bricks(rows), bottom)
+
+      clues = puzzles[at].numbers
+      expect clues == numbers_in(clues.keys(), bottom) and is_basis(rows, clues.keys())
+      expect follow_working(clues, answer) == answer.numbers
+
+      method = method_for(rows, clues.keys())
+      expect methods_named_on(handout.sheet) == [method]
+      expect methods_named_on(handout.key) == [method]
+      tops_by_method.get_or_insert(method, []).push(answer.numbers[brick_at(rows - 1, 0)])
+    }
+  }
+
+  expect tops_by_method.size == 3
+  for _, tops in tops_by_method { expect tops == request.tops.map(top => Int(top)) }
+}
+
+test "the printed sheets and keys keep every rule" (rows: Rows, top: Top, paper: Paper, seed: Int) {
+  mark(Request { tops: [max(top, roomy_top(rows))], rows, paper, seed })
+}
+
+test "so do those that run to several pages" {
+  rows: Rows = each(min_rows..=max_rows)
+  tops: List<Top> = List.filled_by(7, at => roomy_top(rows) + at / 2)
+  mark(Request { tops, rows, paper: :a4, seed: 1 })
+}
