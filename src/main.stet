@@ -24,9 +24,13 @@ Options is cli.Cli {
 // A fresh seed is short, so that it's easy to copy from a printed page.
 const fresh_seeds = 1_000_000
 
+// Replaces the pages of an earlier run. Each old key is removed first, so that a run that stops
+// partway never leaves a sheet beside the wrong answers.
 fn save(folder: Path, handouts: [Handout]) {
   io.make_folders(folder)
+  _lock = io.lock("{folder}/")
   for handout in handouts {
+    io.remove("{folder}/{handout.key.name}")
     io.save("{folder}/{handout.sheet.name}", handout.sheet.svg)
     io.save("{folder}/{handout.key.name}", handout.key.svg)
   }

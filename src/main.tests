@@ -1,5 +1,5 @@
 // These tests run the real main on a simulated machine.
-import server/scenarios { CommandResult, read_file, run_command }
+import server/scenarios { CommandResult, check_concurrent, read_file, run_command, set_disk_fault }
 import ./model { brick_at }
 import ./reader { read_pyramids }
 
@@ -76,5 +76,27 @@ test "bad options exit with 2, and a folder that can't be made with 3" with scen
 
     expect run_command("--out notes.txt").exit_code == 3
     expect run_command("--help").stdout.contains("usage")
+  })
+}
+
+test "two runs into one folder act as if one ran after the other" with scenarios {
+  with_tool(() => check_concurrent("20 --rows 3 --seed 1", "30 --rows 3 --seed 2"))
+}
+
+test "a disk that fails partway never leaves a sheet beside another run's key" with scenarios {
+  operations = each(0..40)
+  with_tool(() => {
+    expect run_command("20 --rows 3 --seed 1").exit_code == 0
+    set_disk_fault(:error_after(operations), optional: true)
+    result = run_command("30 --rows 3 --seed 2")
+    set_disk_fault(:ok)
+    for version in ["adding", "backward", "unknown"] {
+      has_new_sheet = saved("sheets/{version}.svg").contains("Seed 2")
+      key = read_file("sheets/{version}-key.svg")
+      if key is some(svg) { expect svg.contains("Seed 2") == has_new_sheet }
+      if result.exit_code != 3 {
+        expect result.exit_code == 0 and has_new_sheet and key is not none
+      }
+    }
   })
 }
