@@ -21,10 +21,10 @@ test "a key has every number, and a letter in each brick that wasn't a clue" {
 
 test "the working stays in its cell, in type of at least 7 points" {
   rows: Rows = each(min_rows..=max_rows)
-  top: Top = each(roomy_top(rows), 9_999, max_top)
+  top: Top = each(roomy_top(rows), 999, 9_999, max_top)
   page = full_page(rows, top, each(Paper.all))
   var search = Maker.new(rows, seed: 1)
-  for _ in 0..3 {
+  for _ in 0..10 {
     drawn = copy read_pyramids(draw(page, [search.versions(top).unknown]))[0]
     base = drawn.frames[brick_at(0, 0)]
     for line in drawn.lines {

@@ -27,7 +27,7 @@ pub data Grid { across: Int, down: Int }
 // The most that leave a pupil room to write numbers up to `largest`, and the key room to explain.
 pub fn Grid.fullest(rows: Rows, largest: Int) -> Grid {
   Grid {
-    across: if rows <= 4 and largest < 10_000 { 2 } else { 1 },
+    across: if rows <= 4 and largest < 1_000 { 2 } else { 1 },
     down: match rows {
       3 => 3
       4..=6 => 2
