@@ -6,6 +6,7 @@ import ./puzzle { Puzzle }
 import ./working { Line, Working }
 
 const max_font_size = 46
+const min_letter_size = 26
 
 // These are percentages of the font size. An SVG can't measure text, so the width is a safe guess.
 const line_height = 140
@@ -38,10 +39,10 @@ fn draw_puzzle(page: Page, cell: Area, puzzle: Puzzle) -> Html {
     parts.push(wall.write(brick, number, Style { size, color, weight: :bold }))
   }
 
-  letter_size = wall.brick_height / 4
+  letter_size = max(wall.brick_height / 4, min_letter_size)
   for brick, letter in worked.letters {
     area = wall.area_of(brick)
-    parts.push(text(area.x + 10, area.y + letter_size + 4, letter, Style { size: letter_size }))
+    parts.push(text(area.x + 8, area.y + letter_size + 2, letter, Style { size: letter_size }))
   }
 
   parts.push(draw_lines(cell.below(wall.bottom() + 30), worked.lines, colors.color))
