@@ -48,9 +48,7 @@ pub fn Puzzle.new(pyramid: Pyramid, picked: [Clue]) -> Puzzle? {
     clues[clue.brick] = pyramid.at(clue.brick)
   }
 
-  for at, clue in picked {
-    invariant every checked in picked[..at] { is_needed(pyramid.rows, clues, checked.brick) }
-
+  for clue in picked {
     if not has_rival(pyramid, clues, clue) { return none }
   }
 
@@ -71,7 +69,6 @@ fn has_rival(pyramid: Pyramid, clues: Numbers, clue: Clue) -> Bool {
       (shown, number) => shown.is_within(rival.rows)
         and (rival.at(shown) == number) == (shown != clue.brick)
     ) {
-      prove differs_only_at(rival, clues, clue.brick)
       return true
     }
   }

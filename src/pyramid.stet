@@ -35,10 +35,6 @@ pub fn bricks(rows: Rows) -> List<Brick> {
 
   var all = List<Brick>()
   for level in 0..rows {
-    invariant every brick: Brick {
-      all.has(brick) == (brick.is_within(rows) and brick.level < level)
-    }
-
     for place in 0..rows - level {
       invariant every brick: Brick {
         all.has(brick) == (brick.is_within(rows) and (brick.level, brick.place) < (level, place))

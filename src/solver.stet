@@ -63,7 +63,7 @@ pub fn solve(rows: Rows, clues: Numbers) -> Solution? {
     return Solution { opening, algebra: none, closing: [], numbers: known }
   }
 
-  prove is_dead_end(rows, clues, known)
+  prove is_dead_end(rows, clues, known)  // This is where a pupil gets stuck.
   working = try shortest_algebra(rows, known)
   known[working.unknown] = working.x
   closing = fill_in(rows, edit known)
