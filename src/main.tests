@@ -54,6 +54,7 @@ test "tops that don't fit go on further pages" with scenarios {
     expect tops_on("sheets/unknown-2.svg", 4) == [45]
     expect tops_on("sheets/adding-key-2.svg", 4) == [45]
     expect saved("sheets/unknown-2.svg").contains(`width="215.9mm" height="279.4mm"`)
+    expect saved("sheets/unknown-2.svg").contains(`@page { size: letter; margin: 0 }`)
   })
 }
 

@@ -87,6 +87,7 @@ pub fn Page.finish(self, title: Str, heading: Html, cells: [Html]) -> Text {
   svg: Html = """
     <svg xmlns="http://www.w3.org/2000/svg" width="{millimeters(@paper.width)}" height="{millimeters(@paper.height)}" viewBox="0 0 {@paper.width} {@paper.height}" font-family="Arial, Helvetica, 'Liberation Sans', sans-serif">
     <title>{title}: {label}</title>
+    {print_style(@paper)}
     <rect width="100%" height="100%" fill="#ffffff"/>
     {parts}</svg>
 
@@ -95,3 +96,11 @@ pub fn Page.finish(self, title: Str, heading: Html, cells: [Html]) -> Text {
 }
 
 fn millimeters(tenths: Int) -> Text { "{tenths / 10}.{tenths % 10}mm" }
+
+// Without this, a browser prints on its own default paper, and the page may spill onto a second.
+fn print_style(paper: Paper) -> Html {
+  match paper {
+    :a4 => "<style>@page \{ size: A4; margin: 0 }</style>"
+    :letter => "<style>@page \{ size: letter; margin: 0 }</style>"
+  }
+}
