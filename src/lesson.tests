@@ -1,7 +1,7 @@
 // Marks the finished pages as a teacher would, from nothing but their SVG and the model.
 import ./model { all_bricks, brick_at, is_basis, method_for, numbers_in }
 import ./pyramid { Brick, max_rows, min_rows }
-import ./reader { Drawn, labels_in, read_pyramids }
+import ./reader { Drawn, labels_in, read_pyramids, words_around_pyramids }
 
 // Works out one side of an equation, such as "(2x + 4) + 7", "E + F" or "24 ÷ 3".
 fn evaluate(side: Str, drawn: Drawn, x: Int) -> Int {
@@ -115,6 +115,9 @@ fn mark(request: Request) {
 
       clues = puzzles[at].numbers
       expect clues == numbers_in(clues.keys(), bottom) and is_basis(rows, clues.keys())
+      expect puzzles[at].shaded() == Set.of(clues.keys())
+      expect answer.shaded() == Set.of(clues.keys())
+      expect puzzles[at].letters.is_empty() and puzzles[at].lines.is_empty()
       expect follow_working(clues, answer) == answer.numbers
 
       method = method_for(rows, clues.keys())
@@ -136,4 +139,32 @@ test "so do those that run to several pages" {
   rows: Rows = each(min_rows..=max_rows)
   tops: List<Top> = List.filled_by(7, at => roomy_top(rows) + at / 2)
   mark(Request { tops, rows, paper: :a4, seed: 1 })
+}
+
+table label_and_advice(method: Method) -> (Str, Str) {
+  :adding   => ("Adding only", "Start at the bottom, and add your way up to the top.")
+  :backward => ("Working backward", "If you know a brick and one beneath it, subtract to find the other.")
+  :unknown  => ("Using an unknown", "Add and subtract until you get stuck. Then call an empty brick x, and add up to an equation.")
+}
+
+test "each page has its own version's label and advice, and says nothing else" {
+  handouts = prepare(Request { tops: [50, 60, 70], rows: 5, paper: :a4, seed: 7 }).handouts
+  method = each(Method.all)
+  (label, advice) = label_and_advice(method)
+  pages = handouts.filter(handout => handout.sheet.name.starts_with(method.name))
+  endings: List<List<Text>> = [["1)", "2)", "Seed 7 · page 1"], ["3)", "Seed 7 · page 2"]]
+  expect pages.size == endings.size
+  for at, handout in pages {
+    rule = "Each brick is the sum of the two beneath it. Fill in the empty bricks."
+    sheet_heading: List<Text> = ["Number pyramids", label, "Name", rule, advice]
+    key_heading: List<Text> = [
+      "Number pyramids · worked key",
+      label,
+      "Key",
+      "The shaded bricks are the clues.",
+      "The letters show one order to work in.",
+    ]
+    expect words_around_pyramids(handout.sheet.svg) == sheet_heading + endings[at]
+    expect words_around_pyramids(handout.key.svg) == key_heading + endings[at]
+  }
 }

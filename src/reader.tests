@@ -4,7 +4,7 @@ import ./pyramid { Brick }
 
 pub data Label { x: Int, y: Int, size: Int, words: Text }
 
-pub data Frame { x: Int, y: Int, width: Int, height: Int }
+pub data Frame { x: Int, y: Int, width: Int, height: Int, is_shaded: Bool }
 
 // One pyramid as it's drawn: its bricks, what's written in them, and the lines outside them.
 pub data Drawn {
@@ -14,9 +14,17 @@ pub data Drawn {
   lines: List<Label>,
 }
 
-fn attribute(tag: Str, name: Str) -> Int {
+pub fn Drawn.shaded(self) -> Set<Brick> {
+  Set.of(@frames.keys().filter(brick => @frames[brick].is_shaded))
+}
+
+fn setting(tag: Str, name: Str) -> Str {
   rest = tag.cut_text(" {name}=\"").1 else panic("no such attribute")
-  rest.cut('"').0.to_int() else panic("not a whole number")
+  rest.cut('"').0
+}
+
+fn attribute(tag: Str, name: Str) -> Int {
+  setting(tag, name).to_int() else panic("not a whole number")
 }
 
 pub fn labels_in(svg: Str) -> List<Label> {
@@ -34,6 +42,7 @@ fn frames_in(svg: Str) -> Map<Brick, Frame> {
     y: attribute(tag, "y"),
     width: attribute(tag, "width"),
     height: attribute(tag, "height"),
+    is_shaded: setting(tag, "fill") != "#ffffff",
   })
 
   Map.of(all, frame => {
@@ -68,4 +77,10 @@ fn read_pyramid(svg: Str) -> Drawn {
 pub fn read_pyramids(svg: Str) -> List<Drawn> {
   groups = svg.split_text("<g class=\"pyramid\">").list()
   groups[1..].map(group => read_pyramid(group.cut_text("</g>").0))
+}
+
+// All that a page says outside its pyramids and their working.
+pub fn words_around_pyramids(svg: Str) -> List<Text> {
+  parts = svg.split_text("</g>").map(part => part.cut_text("<g class=\"pyramid\">").0)
+  parts.flat_map(part => labels_in(part).map(label => label.words))
 }
