@@ -1,4 +1,5 @@
 // Marks the finished pages as a teacher would, from nothing but their SVG and the model.
+import ./layout { check_layout }
 import ./model { all_bricks, brick_at, is_basis, method_for, numbers_in }
 import ./pyramid { Brick, max_rows, min_rows }
 import ./reader { Drawn, labels_in, read_pyramids, words_around_pyramids }
@@ -105,6 +106,8 @@ fn mark(request: Request) {
   rows = request.rows
   var tops_by_method = Map<Text, List<Int>>()
   for handout in prepare(request).handouts {
+    check_layout(handout.sheet.svg, request.paper)
+    check_layout(handout.key.svg, request.paper)
     puzzles = read_pyramids(handout.sheet.svg)
     answers = read_pyramids(handout.key.svg)
     expect puzzles.size == answers.size

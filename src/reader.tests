@@ -2,7 +2,7 @@
 import ./model { brick_at }
 import ./pyramid { Brick }
 
-pub data Label { x: Int, y: Int, size: Int, words: Text }
+pub data Label { x: Int, y: Int, size: Int, anchor: Text, words: Text }
 
 pub data Frame { x: Int, y: Int, width: Int, height: Int, is_shaded: Bool }
 
@@ -32,6 +32,7 @@ pub fn labels_in(svg: Str) -> List<Label> {
     x: attribute(tag, "x"),
     y: attribute(tag, "y"),
     size: attribute(tag, "font-size"),
+    anchor: setting(tag, "text-anchor"),
     words: (tag.cut('>').1 else panic("an unclosed tag")).trim_suffix("</text>"),
   })
 }

@@ -1,0 +1,111 @@
+// Measures what's drawn on a page, as it would be printed in Arial.
+import ./key
+import ./maker { Maker, Top, max_top, roomy_top }
+import ./model { brick_at }
+import ./page { Grid, Page, Paper }
+import ./pyramid { Rows, max_rows, min_rows }
+import ./reader { Drawn, Frame, Label, labels_in, read_pyramids }
+import ./sheet
+import ./solver { Method }
+
+// Seven points, in tenths of a millimeter.
+const smallest_type = 25
+
+// Most printers can't reach the outer centimeter.
+const unprintable = 100
+
+data Bounds { left: Int, top: Int, right: Int, bottom: Int }
+
+fn Bounds.holds(self, inner: Bounds) -> Bool {
+  @left <= inner.left and inner.right <= @right and @top <= inner.top and inner.bottom <= @bottom
+}
+
+fn Bounds.overlaps(self, other: Bounds) -> Bool {
+  @left < other.right and other.left < @right and @top < other.bottom and other.top < @bottom
+}
+
+// In thousandths of the font size. A letter takes the width of the widest in its group.
+fn char_width(char: Char) -> Int {
+  match char {
+    ' ' | '.' | ',' | '′' | 'i' | 'j' | 'l' => 278
+    '(' | ')' | '·' | 'f' | 'r' | 't' => 333
+    '+' | '−' | '=' | '÷' => 584
+    'M' | 'm' | 'w' => 833
+    'W' => 944
+    'A'..='Z' => 778
+    else => 556
+  }
+}
+
+// From the baseline up to the height of a capital.
+fn text_bounds(label: Label) -> Bounds {
+  width = (label.words.char_list().sum(char_width) * label.size).ceil_div(1000)
+  left = match label.anchor {
+    "middle" => label.x - width / 2
+    "end" => label.x - width
+    else => label.x
+  }
+
+  Bounds { left, top: label.y - label.size * 72 / 100, right: left + width, bottom: label.y }
+}
+
+fn brick_bounds(frame: Frame) -> Bounds {
+  Frame { x, y, width, height, .. } = frame
+  Bounds { left: x, top: y, right: x + width, bottom: y + height }
+}
+
+fn check_stacking(drawn: Drawn) {
+  for brick, frame in drawn.frames {
+    if brick.level == 0 { continue }
+    left = drawn.frames[brick_at(brick.level - 1, brick.place)]
+    right = drawn.frames[brick_at(brick.level - 1, brick.place + 1)]
+    expect left.x + left.width == right.x and frame.y + frame.height == left.y
+
+    // It's centered on the joint. An odd width has to be rounded, one way or the other.
+    expect (2 * frame.x + frame.width - 2 * right.x).abs() == frame.width % 2
+  }
+}
+
+// Everything is on the paper, no text runs into another or across a brick's edge, and each brick
+// rests on the two beneath it.
+pub fn check_layout(svg: Str, paper: Paper) {
+  printable = Bounds {
+    left: unprintable,
+    top: unprintable,
+    right: paper.width - unprintable,
+    bottom: paper.height - unprintable,
+  }
+
+  pyramids = read_pyramids(svg)
+  for drawn in pyramids { check_stacking(drawn) }
+  walls = pyramids.flat_map(drawn => drawn.frames.values().map(brick_bounds))
+  for at, brick in walls {
+    expect printable.holds(brick) and not walls[..at].any(other => other.overlaps(brick))
+  }
+
+  labels = labels_in(svg)
+  texts = labels.map(text_bounds)
+  for at, text in texts {
+    expect labels[at].size >= smallest_type and printable.holds(text)
+    expect walls.all(brick => brick.holds(text) or not brick.overlaps(text))
+    expect texts[..at].find_where(other => other.overlaps(text)).map(other => labels[other]) is none
+  }
+}
+
+test "the longest numbers fit their bricks, on every grid of every height and paper" {
+  rows: Rows = each(min_rows..=max_rows)
+  top: Top = each(roomy_top(rows), 999, 9_999, max_top)
+  var search = Maker.new(rows, seed: 1)
+  versions = search.versions(top)
+  fullest = Grid.fullest(rows, top)
+  for paper in Paper.all {
+    for grid in Set.of(List.filled_by(fullest.size(), fewer => fullest.for_only(fewer + 1))) {
+      for method in Method.all {
+        page = Page { paper, rows, grid, method, number: 1, seed: 0 }
+        puzzle = versions.by(method)
+        check_layout(sheet.draw(page, List.filled(grid.size(), puzzle.clues)), paper)
+        check_layout(key.draw(page, List.filled(grid.size(), puzzle)), paper)
+      }
+    }
+  }
+}
