@@ -102,10 +102,10 @@ fn methods_named_on(file: File) -> List<Text> {
   labels_in(file.svg).filter_map(label => method_labeled(label.words).map(name => "{name}"))
 }
 
-fn mark(request: Request) {
+fn mark_pages(handouts: [Handout], request: Request) {
   rows = request.rows
   var tops_by_method = Map<Text, List<Int>>()
-  for handout in prepare(request).handouts {
+  for handout in handouts {
     check_layout(handout.sheet.svg, request.paper)
     check_layout(handout.key.svg, request.paper)
     puzzles = read_pyramids(handout.sheet.svg)
@@ -133,6 +133,8 @@ fn mark(request: Request) {
   expect tops_by_method.size == 3
   for _, tops in tops_by_method { expect tops == request.tops.map(top => Int(top)) }
 }
+
+fn mark(request: Request) { mark_pages(prepare(request).handouts, request) }
 
 test "the printed sheets and keys keep every rule" (rows: Rows, top: Top, paper: Paper, seed: Int) {
   mark(Request { tops: [max(top, roomy_top(rows))], rows, paper, seed })
@@ -170,4 +172,18 @@ test "each page has its own version's label and advice, and says nothing else" {
     expect words_around_pyramids(handout.sheet.svg) == sheet_heading + endings[at]
     expect words_around_pyramids(handout.key.svg) == key_heading + endings[at]
   }
+}
+
+test "with no tops, it fills one page with rising tops, up to three times the table's" (
+  rows: Rows,
+  paper: Paper,
+  seed: Int,
+) {
+  lowest = [16, 32, 64, 128, 256, 512][rows - min_rows]
+  request = Request { tops: [], rows, paper, seed }
+  Lesson { tops, handouts } = prepare(request)
+  expect tops.size == [6, 4, 2, 2, 1, 1][rows - min_rows] and handouts.size == 3
+  expect tops.is_sorted() and Set.of(tops).size == tops.size
+  expect tops.all(top => lowest <= top <= 3 * lowest)
+  mark_pages(handouts, Request { ..request, tops })
 }

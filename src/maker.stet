@@ -31,7 +31,12 @@ pub type TopTooSmall { pub top: Top, pub rows: Rows }
 pub fn smallest_top(rows: Rows) -> Top { 1 << (rows - 1) }
 
 // From here up, fair puzzles are common enough that the search can be relied on.
-pub fn roomy_top(rows: Rows) -> Top { 4 * smallest_top(rows) }
+pub fn roomy_top(rows: Rows) -> Top {
+  // This is the README's table.
+  claim result == [16, 32, 64, 128, 256, 512][rows - 3]
+
+  4 * smallest_top(rows)
+}
 
 // It remembers what it has made, so as not to repeat itself.
 pub type Maker {
@@ -45,6 +50,10 @@ pub fn Maker.new(rows: Rows, seed: Int) -> Maker { Maker { rows, rng: random.new
 
 // Different tops, in rising order, for a teacher who didn't name any.
 pub fn Maker.any_tops(edit self, count: Size) -> List<Top> {
+  claim result.size == min(count, 2 * roomy_top(@rows))
+  claim every at in 1..result.size { result[at - 1] < result[at] }
+  claim every top in result { roomy_top(@rows) <= top <= 3 * roomy_top(@rows) }
+
   lowest = roomy_top(@rows)
   choices: List<Top> = List.filled_by(2 * lowest, at => lowest + at)
   @rng.sample(choices, count).sorted()

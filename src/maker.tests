@@ -61,3 +61,9 @@ test "the same top twice gives new pyramids and new gaps" {
   expect layout(first.backward) != layout(second.backward)
   expect layout(first.unknown) != layout(second.unknown)
 }
+
+test "asked for more tops than there are, it gives its whole range in order" {
+  var maker = Maker.new(3, seed: 1)
+  tops: List<Top> = List.filled_by(32, at => 16 + at)
+  expect maker.any_tops(100) == tops
+}
