@@ -24,9 +24,10 @@
   refuse a top that has a rare fair puzzle, and another seed may find it.
 - One unknown is always enough, and the key never subtracts a term that has x in it. Clues that
   would need more aren't used.
-- The search prefers, in this order: a bottom row that's new to the run, a backward puzzle that's at
-  least half subtraction, a new pattern of gaps, and few repeated numbers. Three rows have only one
-  pattern that needs an unknown, the corners.
+- The search picks the best of 20 fair puzzles. It prefers, in this order: a bottom row that differs
+  from the other two versions', one that's new to the run, a backward puzzle that's at least half
+  subtraction, a new pattern of gaps, and few repeated numbers. Three rows have only one pattern
+  that needs an unknown, the corners.
 - With no tops given, it picks different ones, in rising order, from the table's top to three times
   that.
 - A run replaces pages of the same names without asking, and leaves other files alone. That includes

@@ -69,13 +69,14 @@ pub fn Maker.versions(edit self, top: Top) -> Versions {
   if top < smallest_top(@rows) { fail TopTooSmall { top, rows: @rows } }
 
   // The scarcest kind goes first, while it has every bottom row to choose from.
-  unknown = @search(top, :unknown)
-  backward = @search(top, :backward)
-  adding = @search(top, :adding)
+  unknown = @search(top, :unknown, [])
+  backward = @search(top, :backward, [unknown.pyramid])
+  adding = @search(top, :adding, [unknown.pyramid, backward.pyramid])
   Versions { adding, backward, unknown }
 }
 
-fn Maker.search(edit self, top: Top, method: Method) -> Puzzle {
+// `neighbors` are the pyramids that the other versions have in this place on the page.
+fn Maker.search(edit self, top: Top, method: Method, neighbors: [Pyramid]) -> Puzzle {
   claim if succeeds {
     result.pyramid.top() == top and result.solution.method() == method
   }
@@ -89,19 +90,21 @@ fn Maker.search(edit self, top: Top, method: Method) -> Puzzle {
     if shortlist.size == shortlist_size { break }
   }
 
-  best = shortlist.min_by(puzzle => @dullness(puzzle)) else fail TopTooSmall { top, rows: @rows }
+  best = shortlist.min_by(puzzle => @dullness(puzzle, neighbors))
+    else fail TopTooSmall { top, rows: @rows }
   @used_bottoms.add(best.pyramid.bottom())
   @used_layouts.add(layout(best))
   best
 }
 
 // Ranks fair puzzles, with the worst fault first.
-fn Maker.dullness(self, puzzle: Puzzle) -> (Bool, Bool, Bool, Int) {
+fn Maker.dullness(self, puzzle: Puzzle, neighbors: [Pyramid]) -> (Bool, Bool, Bool, Bool, Int) {
   numbers = puzzle.solution.numbers.values()
   steps = puzzle.solution.opening
   is_mostly_adding = puzzle.solution.method() is :backward
     and 2 * steps.count(step => step.operation is :add) > steps.size
   (
+    neighbors.has(puzzle.pyramid),
     @used_bottoms.has(puzzle.pyramid.bottom()),
     is_mostly_adding,
     @used_layouts.has(layout(puzzle)),

@@ -67,3 +67,12 @@ test "asked for more tops than there are, it gives its whole range in order" {
   tops: List<Top> = List.filled_by(32, at => 16 + at)
   expect maker.any_tops(100) == tops
 }
+
+test "the three versions differ beneath the top, even once a run has used every bottom row" {
+  // A top of 10 on three rows has 16 bottom rows. Seed 2 once put 5 2 1 on two sheets' fifth place.
+  var maker = Maker.new(3, seed: each(0..10))
+  for _ in 0..12 {
+    versions = maker.versions(10)
+    expect Set.of(Method.all.map(method => copy versions.by(method).pyramid.bottom())).size == 3
+  }
+}
