@@ -1,5 +1,5 @@
 import ./pyramid { max_rows, min_rows }
-import ./model { all_bricks, all_rows, choices, is_basis, method_for, needs_every_clue }
+import ./model { all_bricks, all_rows, brick_at, choices, is_basis, method_for, needs_every_clue }
 import ./model { number_in, numbers_in }
 
 fn check_versions(rows: Rows, top: Top, seed: Int) {
@@ -75,4 +75,70 @@ test "the three versions differ beneath the top, even once a run has used every 
     versions = maker.versions(10)
     expect Set.of(Method.all.map(method => copy versions.by(method).pyramid.bottom())).size == 3
   }
+}
+
+fn four_rows(bottom: [Int], shown: [Brick]) -> Puzzle {
+  pyramid = Pyramid.on(bottom) else panic("the row is positive")
+  Puzzle.new(pyramid, pick_clues(4, shown)) else panic("it's fair")
+}
+
+fn subtractions_in(puzzle: Puzzle) -> Int {
+  puzzle.solution.opening.count(step => step.operation is :subtract)
+}
+
+// What can be wrong with a backward puzzle, in the order that NOTES.md gives.
+type Fault = same_as_neighbor | used_bottom | mostly_adding | used_gaps | repeated_number
+
+// How the search ranks a puzzle that has just these faults.
+fn rank_with(faults: [Fault]) -> (Bool, Bool, Bool, Bool, Int) {
+  bottom = if faults.has(:repeated_number) { [3, 8, 3, 20] } else { [3, 8, 2, 20] }
+  puzzle = four_rows(
+    bottom,
+    if faults.has(:mostly_adding) { two_subtractions } else { three_subtractions },
+  )
+  var maker = Maker.new(4, seed: 1)
+  if faults.has(:used_bottom) { maker.used_bottoms.add(bottom.list()) }
+  if faults.has(:used_gaps) { maker.used_layouts.add(layout(puzzle)) }
+  neighbor = Pyramid.on(if faults.has(:same_as_neighbor) { bottom } else { [1, 1, 1, 1] })
+  maker.dullness(puzzle, [neighbor else panic("the row is positive")])
+}
+
+// Six bricks are empty, so three subtractions are just enough.
+const two_subtractions = [brick_at(2, 1), brick_at(0, 0), brick_at(0, 1), brick_at(0, 2)]
+const three_subtractions = [brick_at(3, 0), brick_at(0, 0), brick_at(0, 1), brick_at(0, 2)]
+
+test "each fault counts against a puzzle, by more than all the later ones together" {
+  expect subtractions_in(four_rows([3, 8, 2, 20], two_subtractions)) == 2
+  expect subtractions_in(four_rows([3, 8, 2, 20], three_subtractions)) == 3
+  at = each(0..Fault.all.size)
+  expect rank_with(Fault.all[at + 1..]) < rank_with([Fault.all[at]])
+}
+
+test "with room to choose, backward is at least half subtraction, and no number repeats" {
+  rows: Rows = each(3, 4, 5)
+  var maker = Maker.new(rows, seed: each(0..5))
+  for top in [300, 400] {
+    versions = maker.versions(top)
+    expect 2 * subtractions_in(versions.backward) >= all_bricks(rows).size - rows
+    for method in Method.all {
+      expect Set.of(versions.by(method).solution.numbers.values()).size == all_bricks(rows).size
+    }
+  }
+}
+
+test "a run uses no bottom row twice while there are plenty" {
+  // A top of 20 on three rows has 81, so 18 picked at random would seldom all differ.
+  var maker = Maker.new(3, seed: each(0..5)), bottoms = Set<List<Int>>()
+  for _ in 0..6 {
+    versions = maker.versions(20)
+    for method in Method.all { bottoms.add(versions.by(method).pyramid.bottom()) }
+  }
+
+  expect bottoms.size == 18
+}
+
+test "on three rows, only the corners need an unknown" {
+  patterns = choices(all_bricks(3), 3).filter(shown => is_basis(3, shown))
+  expect patterns.filter(shown => method_for(3, shown) == "unknown")
+    == [[brick_at(2, 0), brick_at(0, 2), brick_at(0, 0)].list()]
 }
