@@ -7,18 +7,56 @@ pub type Operation = add | subtract
 pub data Step { brick: Brick, first: Int, operation: Operation, second: Int }
 
 pub fn Step.answer(self) -> Int {
+  claim result == outcome(self)
+
   match @operation {
     :add => @first + @second
     :subtract => @first - @second
   }
 }
 
+pub spec fn outcome(step: Step) -> Int {
+  match step.operation {
+    :add => step.first + step.second
+    :subtract => step.first - step.second
+  }
+}
+
 pub spec fn is_true_of(step: Step, pyramid: Pyramid) -> Bool {
-  step.brick.is_within(pyramid.rows)
-    and pyramid.at(step.brick) == match step.operation {
-      :add => step.first + step.second
-      :subtract => step.first - step.second
+  step.brick.is_within(pyramid.rows) and pyramid.at(step.brick) == outcome(step)
+}
+
+// The numbers that a pupil has in front of them, at some point in the working.
+pub type Written = SpecMap<Brick, Int>
+
+// The step fills an empty brick, and both of its numbers are already written in the right bricks.
+pub spec fn can_take(step: Step, rows: Rows, written: Written) -> Bool {
+  not written.has(step.brick) and any above: Brick {
+    above.level > 0 and above.is_within(rows) and match step.operation {
+      :add => step.brick == above
+        and written.get(above.left()) == step.first
+        and written.get(above.right()) == step.second
+      :subtract => written.get(above) == step.first
+        and ((step.brick == above.left() and written.get(above.right()) == step.second)
+          or (step.brick == above.right() and written.get(above.left()) == step.second))
     }
+  }
+}
+
+// What's written once these steps have been taken.
+pub spec fn after(steps: [Step], start: Written) -> Written {
+  last = steps.last() else return start
+  before = after(steps[..steps.size - 1], start)
+  number = outcome(last)
+  is_writable = Int.min_value() <= number <= Int.max_value()  // No brick holds more than 64 bits.
+  if is_writable { before.with_entry(last.brick, number) } else { before }
+}
+
+// Each step uses only what was there at the start, or what an earlier step found.
+pub spec fn can_follow(steps: [Step], rows: Rows, start: Written) -> Bool {
+  last = steps.last() else return true
+  earlier = steps[..steps.size - 1]
+  can_follow(earlier, rows, start) and can_take(last, rows, after(earlier, start))
 }
 
 // How many are known, of a brick and the two beneath it. With two, a pupil can find the third.
@@ -38,6 +76,12 @@ pub spec fn has_no_step(rows: Int, known: Numbers) -> Bool {
 fn step_at(known: Numbers, above: Brick) -> Step? {
   require above.level > 0
   claim (result is not none) == (known_of_three(known, above) == 2)
+  claim if result is some(step) {
+    every rows: Rows {
+      if above.is_within(rows) { can_take(step, rows, SpecMap.of(known)) }
+    }
+  }
+
   claim if result is some(step) {
     every pyramid: Pyramid {
       if fits(pyramid, known) { is_true_of(step, pyramid) }
@@ -70,6 +114,7 @@ fn step_at(known: Numbers, above: Brick) -> Step? {
 // Returns the lowest addition or, if there's none, the highest subtraction.
 fn next_step(rows: Rows, known: Numbers) -> Step? {
   claim if result is none { has_no_step(rows, known) }
+  claim if result is some(step) { can_take(step, rows, SpecMap.of(known)) }
   claim if result is some(step) {
     every pyramid: Pyramid {
       if fits(pyramid, known) { is_true_of(step, pyramid) }
@@ -97,6 +142,8 @@ fn next_step(rows: Rows, known: Numbers) -> Step? {
 // Adds to `known` all that adding and subtracting can find, and returns the working.
 pub fn fill_in(rows: Rows, edit known: Numbers) -> List<Step> {
   claim has_no_step(rows, known)
+  claim can_follow(result, rows, SpecMap.of(old known))
+  claim identical(SpecMap.of(known), after(result, SpecMap.of(old known)))
   claim every brick: Brick {
     if (old known).has(brick) { known.has(brick) }
   }
@@ -109,9 +156,20 @@ pub fn fill_in(rows: Rows, edit known: Numbers) -> List<Step> {
 
   var steps = List<Step>()
   loop {
+    invariant identical(SpecMap.of(known), after(steps, SpecMap.of(old known)))
+    invariant can_follow(steps, rows, SpecMap.of(old known))
+
     step = next_step(rows, known) else return steps
+    spec before = SpecMap.of(known)
+    spec earlier = steps
     known[step.brick] = step.answer()
     steps.push(step)
+    prove steps[..steps.size - 1] == earlier
+    prove identical(SpecMap.of(known), before.with_entry(step.brick, outcome(step)))
+    prove identical(
+      after(steps, SpecMap.of(old known)),
+      before.with_entry(step.brick, outcome(step)),
+    )
   }
 }
 

@@ -83,6 +83,10 @@ fn Maker.search(edit self, top: Top, method: Method, neighbors: [Pyramid]) -> Pu
 
   var shortlist = List<Puzzle>()
   for _ in 0..max_attempts {
+    invariant every puzzle in shortlist {
+      puzzle.pyramid.top() == top and puzzle.solution.method() == method
+    }
+
     pyramid = random_pyramid(edit @rng, @rows, top)
     clues = pick_clues(@rows, candidates(edit @rng, @rows, method))
     puzzle = Puzzle.new(pyramid, clues) else continue

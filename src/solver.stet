@@ -1,6 +1,6 @@
 // Works a puzzle from its clues alone, by the simplest method that does the job.
 import ./algebra { Algebra }
-import ./arithmetic { Step, fill_in, has_no_step, is_complete }
+import ./arithmetic { Step, after, can_follow, fill_in, has_no_step, is_complete }
 import ./pyramid { Brick, Numbers, Pyramid, Rows, bricks, fits }
 
 pub type Method = adding | backward | unknown
@@ -33,6 +33,21 @@ pub spec fn solves(solution: Solution, pyramid: Pyramid) -> Bool {
     and (every step in solution.closing { arithmetic.is_true_of(step, pyramid) })
 }
 
+// A pupil who has only the clues can follow the working. Each line uses only what's revealed or
+// already worked out, and the lines lead to just the solution's numbers.
+pub spec fn is_worked_from(solution: Solution, rows: Rows, clues: Numbers) -> Bool {
+  opened = after(solution.opening, SpecMap.of(clues))
+  resumed = if solution.algebra is some(working) {
+    opened.with_entry(working.unknown, working.x)
+  } else {
+    opened
+  }
+
+  can_follow(solution.opening, rows, SpecMap.of(clues))
+    and can_follow(solution.closing, rows, resumed)
+    and identical(SpecMap.of(solution.numbers), after(solution.closing, resumed))
+}
+
 // `reached` has all the clues and lacks a brick, and no step leads out of it. So a pupil who adds
 // and subtracts in any order stays inside it, and never finishes.
 pub spec fn is_dead_end(rows: Int, clues: Numbers, reached: Numbers) -> Bool {
@@ -55,6 +70,7 @@ pub fn solve(rows: Rows, clues: Numbers) -> Solution? {
     }
   }
 
+  claim if result is some(solution) { is_worked_from(solution, rows, clues) }
   claim if not gets_stuck(rows, clues) { result is some(solution) and solution.algebra is none }
 
   var known = copy clues
@@ -65,7 +81,9 @@ pub fn solve(rows: Rows, clues: Numbers) -> Solution? {
 
   prove is_dead_end(rows, clues, known)  // This is where a pupil gets stuck.
   working = try shortest_algebra(rows, known)
+  spec opened = SpecMap.of(known)
   known[working.unknown] = working.x
+  prove identical(SpecMap.of(known), opened.with_entry(working.unknown, working.x))
   closing = fill_in(rows, edit known)
   if not is_complete(rows, known) { return none }
   Solution { opening, algebra: working, closing, numbers: known }
