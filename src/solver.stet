@@ -44,6 +44,7 @@ pub spec fn is_worked_from(solution: Solution, rows: Rows, clues: Numbers) -> Bo
   }
 
   can_follow(solution.opening, rows, SpecMap.of(clues))
+    and (if solution.algebra is some(working) { algebra.can_follow(working, rows, opened) })
     and can_follow(solution.closing, rows, resumed)
     and identical(SpecMap.of(solution.numbers), after(solution.closing, resumed))
 }
@@ -91,6 +92,7 @@ pub fn solve(rows: Rows, clues: Numbers) -> Solution? {
 
 // Tries each empty brick as the unknown, and keeps the one that takes the fewest lines.
 fn shortest_algebra(rows: Rows, known: Numbers) -> Algebra? {
+  claim if result is some(working) { algebra.can_follow(working, rows, SpecMap.of(known)) }
   claim if result is some(working) {
     every pyramid: Pyramid {
       if pyramid.rows == rows and fits(pyramid, known) { algebra.is_true_of(working, pyramid) }
