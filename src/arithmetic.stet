@@ -59,6 +59,26 @@ pub spec fn can_follow(steps: [Step], rows: Rows, start: Written) -> Bool {
   can_follow(earlier, rows, start) and can_take(last, rows, after(earlier, start))
 }
 
+// These steps lead from the clues to every brick.
+pub spec fn finishes(steps: [Step], rows: Rows, clues: Numbers) -> Bool {
+  can_follow(steps, rows, SpecMap.of(clues)) and every brick: Brick {
+    if brick.is_within(rows) { after(steps, SpecMap.of(clues)).has(brick) }
+  }
+}
+
+pub spec fn only_adds(steps: [Step]) -> Bool {
+  every step in steps { step.operation is :add }
+}
+
+// These two are about any steps that a pupil might take, and not just those that the key shows.
+pub spec fn adding_will_do(rows: Rows, clues: Numbers) -> Bool {
+  any steps: List<Step> { only_adds(steps) and finishes(steps, rows, clues) }
+}
+
+pub spec fn arithmetic_will_do(rows: Rows, clues: Numbers) -> Bool {
+  any steps: List<Step> { finishes(steps, rows, clues) }
+}
+
 // How many are known, of a brick and the two beneath it. With two, a pupil can find the third.
 pub spec fn known_of_three(known: Numbers, above: Brick) -> Int {
   (if known.has(above) { 1 } else { 0 })
@@ -72,10 +92,36 @@ pub spec fn has_no_step(rows: Int, known: Numbers) -> Bool {
   }
 }
 
+spec fn can_add_at(known: Numbers, above: Brick) -> Bool {
+  above.level > 0 and not known.has(above) and known.has(above.left()) and known.has(above.right())
+}
+
+spec fn has_no_addition(rows: Rows, known: Numbers) -> Bool {
+  every above: Brick {
+    if above.is_within(rows) { not can_add_at(known, above) }
+  }
+}
+
+// If no step of the kinds that a pupil takes leads out of `reached`, they never get beyond it.
+proof fn stays_inside(steps: [Step], rows: Rows, clues: Numbers, reached: Numbers) {
+  require every brick: Brick {
+    if clues.has(brick) { reached.has(brick) }
+  }
+
+  require has_no_step(rows, reached) or (only_adds(steps) and has_no_addition(rows, reached))
+  require can_follow(steps, rows, SpecMap.of(clues))
+  claim every brick: Brick {
+    if after(steps, SpecMap.of(clues)).has(brick) { reached.has(brick) }
+  }
+
+  if not steps.is_empty() { stays_inside(steps[..steps.size - 1], rows, clues, reached) }
+}
+
 // Returns the step that completes a brick and the two beneath it, if just one of them is missing.
 fn step_at(known: Numbers, above: Brick) -> Step? {
   require above.level > 0
   claim (result is not none) == (known_of_three(known, above) == 2)
+  claim (result is some(step) and step.operation is :add) == can_add_at(known, above)
   claim if result is some(step) {
     every rows: Rows {
       if above.is_within(rows) { can_take(step, rows, SpecMap.of(known)) }
@@ -114,6 +160,7 @@ fn step_at(known: Numbers, above: Brick) -> Step? {
 // Returns the lowest addition or, if there's none, the highest subtraction.
 fn next_step(rows: Rows, known: Numbers) -> Step? {
   claim if result is none { has_no_step(rows, known) }
+  claim if result is some(step) and step.operation is :subtract { has_no_addition(rows, known) }
   claim if result is some(step) { can_take(step, rows, SpecMap.of(known)) }
   claim if result is some(step) {
     every pyramid: Pyramid {
@@ -124,6 +171,7 @@ fn next_step(rows: Rows, known: Numbers) -> Step? {
   all = bricks(rows)
   var subtraction: Step? = none
   for at, above in all {
+    invariant every seen in all[..at] { not can_add_at(known, seen) }
     invariant if subtraction is none {
       every seen in all[..at] {
         if seen.level > 0 { known_of_three(known, seen) != 2 }
@@ -142,6 +190,10 @@ fn next_step(rows: Rows, known: Numbers) -> Step? {
 // Adds to `known` all that adding and subtracting can find, and returns the working.
 pub fn fill_in(rows: Rows, edit known: Numbers) -> List<Step> {
   claim has_no_step(rows, known)
+
+  // If it leaves a brick empty, so would any other order. If it subtracts, adding alone gets stuck.
+  claim if arithmetic_will_do(rows, old known) { is_complete(rows, known) }
+  claim if adding_will_do(rows, old known) { only_adds(result) }
   claim can_follow(result, rows, SpecMap.of(old known))
   claim identical(SpecMap.of(known), after(result, SpecMap.of(old known)))
   claim every brick: Brick {
@@ -158,8 +210,28 @@ pub fn fill_in(rows: Rows, edit known: Numbers) -> List<Step> {
   loop {
     invariant identical(SpecMap.of(known), after(steps, SpecMap.of(old known)))
     invariant can_follow(steps, rows, SpecMap.of(old known))
+    invariant if adding_will_do(rows, old known) { only_adds(steps) }
 
-    step = next_step(rows, known) else return steps
+    step = next_step(rows, known) else {
+      prove every other: List<Step> {
+        if finishes(other, rows, old known) { is_complete(rows, known) }
+      } by {
+        stays_inside(other, rows, old known, known)
+      }
+
+      return steps
+    }
+
+    prove every other: List<Step> {
+      if only_adds(other) and step.operation is :subtract { not finishes(other, rows, old known) }
+    } by {
+      if can_follow(other, rows, SpecMap.of(old known)) {
+        stays_inside(other, rows, old known, known)
+      }
+
+      prove step.brick.is_within(rows) and not known.has(step.brick)
+    }
+
     spec before = SpecMap.of(known)
     spec earlier = steps
     known[step.brick] = step.answer()

@@ -1,7 +1,7 @@
 // A pyramid with gaps. Only a fair one can be built.
 import ./elimination { Clue }
 import ./pyramid { Brick, Numbers, Pyramid, fits }
-import ./solver { Solution, gets_stuck, is_worked_from, solve, solves }
+import ./solver { Solution, gets_stuck, is_honest, is_worked_from, solve, solves }
 
 // The rival agrees with every clue but this one, so this one can't follow from the others.
 pub spec fn differs_only_at(rival: Pyramid, clues: Numbers, brick: Brick) -> Bool {
@@ -34,6 +34,8 @@ pub type Puzzle {
   claim solves(@solution, @pyramid)
   // Each line of the key uses only what's revealed or already worked out.
   claim is_worked_from(@solution, @pyramid.rows, @clues)
+  // Its label names the simplest method that finishes it.
+  claim is_honest(@solution.method(), @pyramid.rows, @clues)
   // It's labeled as needing an unknown only when adding and subtracting get stuck.
   claim if @solution.method() is :unknown { gets_stuck(@pyramid.rows, @clues) }
 

@@ -1,6 +1,7 @@
 // Works a puzzle from its clues alone, by the simplest method that does the job.
 import ./algebra { Algebra }
 import ./arithmetic { Step, after, can_follow, fill_in, has_no_step, is_complete }
+import ./arithmetic { adding_will_do, arithmetic_will_do }
 import ./pyramid { Brick, Numbers, Pyramid, Rows, bricks, fits }
 
 pub type Method = adding | backward | unknown
@@ -63,6 +64,15 @@ pub spec fn gets_stuck(rows: Int, clues: Numbers) -> Bool {
   any reached: Numbers { is_dead_end(rows, clues, reached) }
 }
 
+// What each label promises a teacher.
+pub spec fn is_honest(label: Method, rows: Rows, clues: Numbers) -> Bool {
+  match label {
+    :adding => adding_will_do(rows, clues)
+    :backward => arithmetic_will_do(rows, clues) and not adding_will_do(rows, clues)
+    :unknown => not arithmetic_will_do(rows, clues)
+  }
+}
+
 // Returns none unless adding, subtracting and at most one unknown find every brick.
 pub fn solve(rows: Rows, clues: Numbers) -> Solution? {
   claim if result is some(solution) {
@@ -72,11 +82,13 @@ pub fn solve(rows: Rows, clues: Numbers) -> Solution? {
   }
 
   claim if result is some(solution) { is_worked_from(solution, rows, clues) }
+  claim if result is some(solution) { is_honest(solution.method(), rows, clues) }
   claim if not gets_stuck(rows, clues) { result is some(solution) and solution.algebra is none }
 
   var known = copy clues
   opening = fill_in(rows, edit known)
   if is_complete(rows, known) {
+    prove arithmetic.finishes(opening, rows, clues)
     return Solution { opening, algebra: none, closing: [], numbers: known }
   }
 
