@@ -14,6 +14,10 @@ const char_width = 56
 const column_gap = 150
 
 pub fn draw(page: Page, puzzles: [Puzzle]) -> Text {
+  proved require every puzzle in puzzles {
+    puzzle.pyramid.rows == page.rows and puzzle.solution.method() == page.method
+  }
+
   cells = List.filled_by(puzzles.size, at => draw_puzzle(page, page.cell(at), puzzles[at]))
   page.finish("Number pyramids · worked key", draw_heading(page), cells)
 }

@@ -1,6 +1,6 @@
 // Turns a teacher's request into finished pages.
 import ./key
-import ./maker { Maker, Top, roomy_top }
+import ./maker { Maker, Top, is_version, roomy_top }
 import ./page { Grid, Page, Paper }
 import ./pyramid { Rows }
 import ./sheet
@@ -17,6 +17,8 @@ pub data Handout { sheet: File, key: File }
 pub data Lesson { tops: List<Top>, handouts: List<Handout> }
 
 pub fn prepare(request: Request) -> Lesson {
+  claim if succeeds and not request.tops.is_empty() { result.tops == request.tops }
+
   Request { rows, paper, seed, .. } = request
   var search = Maker.new(rows, seed), tops = copy request.tops
   if tops.is_empty() {
@@ -24,6 +26,11 @@ pub fn prepare(request: Request) -> Lesson {
   }
 
   all_versions = tops.map(top => search.versions(top))
+
+  // Each version has the tops that were asked for, in their order.
+  prove every at, versions in all_versions {
+    every method: Method { is_version(versions.by(method), rows, tops[at], method) }
+  }
 
   largest = tops.max() else panic("there's at least one top")
   grid = Grid.fullest(rows, largest).for_only(tops.size)
@@ -34,6 +41,11 @@ pub fn prepare(request: Request) -> Lesson {
       number += 1
       page = Page { paper, rows, grid, method, number, seed }
       puzzles = on_page.map(versions => copy versions.by(method))
+      prove every versions in on_page { all_versions.has(versions) }
+      prove every puzzle in puzzles {
+        puzzle.pyramid.rows == rows and puzzle.solution.method() == method
+      }
+
       suffix = if number == 1 { ".svg" } else { "-{number}.svg" }
       handouts.push(Handout {
         sheet: File {

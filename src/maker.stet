@@ -25,6 +25,10 @@ pub fn Versions.by(self, method: Method) -> read Puzzle {
   }
 }
 
+pub spec fn is_version(puzzle: Puzzle, rows: Rows, top: Top, method: Method) -> Bool {
+  puzzle.pyramid.rows == rows and puzzle.pyramid.top() == top and puzzle.solution.method() == method
+}
+
 pub type TopTooSmall { pub top: Top, pub rows: Rows }
 
 // The top of a pyramid that stands on ones.
@@ -61,10 +65,10 @@ pub fn Maker.any_tops(edit self, count: Size) -> List<Top> {
 
 pub fn Maker.versions(edit self, top: Top) -> Versions {
   claim if succeeds {
-    every method: Method {
-      result.by(method).pyramid.top() == top and result.by(method).solution.method() == method
-    }
+    every method: Method { is_version(result.by(method), @rows, top, method) }
   }
+
+  claim @rows == old @rows
 
   if top < smallest_top(@rows) { fail TopTooSmall { top, rows: @rows } }
 
@@ -77,15 +81,12 @@ pub fn Maker.versions(edit self, top: Top) -> Versions {
 
 // `neighbors` are the pyramids that the other versions have in this place on the page.
 fn Maker.search(edit self, top: Top, method: Method, neighbors: [Pyramid]) -> Puzzle {
-  claim if succeeds {
-    result.pyramid.top() == top and result.solution.method() == method
-  }
+  claim if succeeds { is_version(result, @rows, top, method) }
+  claim @rows == old @rows
 
   var shortlist = List<Puzzle>()
   for _ in 0..max_attempts {
-    invariant every puzzle in shortlist {
-      puzzle.pyramid.top() == top and puzzle.solution.method() == method
-    }
+    invariant every puzzle in shortlist { is_version(puzzle, @rows, top, method) }
 
     pyramid = random_pyramid(edit @rng, @rows, top)
     clues = pick_clues(@rows, candidates(edit @rng, @rows, method))
@@ -133,7 +134,7 @@ fn candidates(edit rng: random.Rng, rows: Rows, method: Method) -> List<Brick> {
 // Starts from a row of ones, and shares out the rest of the top in random proportions.
 fn random_pyramid(edit rng: random.Rng, rows: Rows, top: Top) -> Pyramid {
   require top >= smallest_top(rows)
-  claim result.top() == top
+  claim result.rows == rows and result.top() == top
 
   counts = weights(rows, top_brick(rows))
   shares = List.filled_by(rows, _ => rng.between(1, 1000))

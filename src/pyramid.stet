@@ -82,7 +82,13 @@ pub fn Pyramid.at(self, brick: Brick) -> Int { @levels[brick.level][brick.place]
 
 pub fn Pyramid.bottom(self) -> [Int] { @levels[0] }
 
-pub fn Pyramid.top(self) -> Int { @levels[@rows - 1][0] }
+pub fn Pyramid.top(self) -> Int {
+  claim every brick: Brick {
+    if brick.is_within(@rows) and brick.level == @rows - 1 { result == @at(brick) }
+  }
+
+  @levels[@rows - 1][0]
+}
 
 // Whether the pyramid has each of these numbers, in its brick.
 pub spec fn fits(pyramid: Pyramid, numbers: Numbers) -> Bool {

@@ -3,7 +3,7 @@ import markup
 import ./drawing { Area, Style, Wall, faint, gray, rule, text }
 import ./page { Page, theme }
 import ./pyramid { Numbers }
-import ./solver { Method }
+import ./solver { Method, is_honest }
 
 const line_spacing = 90
 
@@ -14,6 +14,9 @@ table advice(method: Method) -> Str {
 }
 
 pub fn draw(page: Page, puzzles: [Numbers]) -> Text {
+  // The page's label is honest about every pyramid on it.
+  proved require every clues in puzzles { is_honest(page.method, page.rows, clues) }
+
   cells = List.filled_by(puzzles.size, at => draw_puzzle(page, page.cell(at), puzzles[at]))
   page.finish("Number pyramids", draw_heading(page), cells)
 }
