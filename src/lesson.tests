@@ -1,95 +1,9 @@
 // Marks the finished pages as a teacher would, from nothing but their SVG and the model.
 import ./layout { check_layout }
+import ./marking { follow_working }
 import ./model { all_bricks, brick_at, is_basis, method_for, numbers_in }
-import ./pyramid { Brick, max_rows, min_rows }
-import ./reader { Drawn, labels_in, read_pyramids, words_around_pyramids }
-
-// Works out one side of an equation, such as "(2x + 4) + 7", "E + F" or "24 ÷ 3".
-fn evaluate(side: Str, drawn: Drawn, x: Int) -> Int {
-  var total = 0, sign = "+"
-  for word in side.words() {
-    if word is "+" | "−" | "÷" {
-      sign = word
-      continue
-    }
-
-    term = word.trim_prefix("(").trim_suffix(")")
-    value = if drawn.letters.get(term) is some(brick) {
-      drawn.numbers[brick]
-    } else if term == "x" {
-      x
-    } else if term.strip_suffix("x") is some(count) {
-      x * (count.to_int() else panic("not a multiple of x"))
-    } else {
-      term.to_int() else panic("not a number")
-    }
-
-    if sign == "÷" { expect total % value == 0 }
-    total = if sign == "+" {
-      total + value
-    } else if sign == "−" {
-      total - value
-    } else {
-      total / value
-    }
-  }
-
-  total
-}
-
-// The calculations that would give this brick, from two known bricks that touch it.
-fn ways_to_find(brick: Brick, known: Map<Brick, Int>) -> List<Text> {
-  var ways = List<Text>()
-  for above in all_bricks(max_rows).filter(other => other.level > 0) {
-    left = brick_at(above.level - 1, above.place)
-    right = brick_at(above.level - 1, above.place + 1)
-    for (found, first, sign, second) in [
-      (above, left, "+", right),
-      (left, above, "−", right),
-      (right, above, "−", left),
-    ] {
-      if found == brick and known.has(first) and known.has(second) {
-        ways.push("{known[first]} {sign} {known[second]}")
-      }
-    }
-  }
-
-  ways
-}
-
-// Follows the working from the clues, a line at a time, and returns the numbers that it finds.
-fn follow_working(clues: Map<Brick, Int>, drawn: Drawn) -> Map<Brick, Int> {
-  var known = copy clues, in_terms_of_x = Set<Brick>(), x = 0
-  for line in drawn.lines {
-    if line.words.strip_prefix("Stuck, so let ") is some(rest) {
-      brick = drawn.letters[rest.trim_suffix(" = x.")]
-      expect not known.has(brick)
-      expect all_bricks(max_rows).all(gap => known.has(gap) or ways_to_find(gap, known).is_empty())
-      in_terms_of_x.add(brick)
-      x = drawn.numbers[brick]
-      continue
-    }
-
-    sides = line.words.trim_prefix("So ").trim_suffix(".").split_text(" = ").list()
-    expect Set.of(sides.map(side => evaluate(side, drawn, x))).size == 1
-    brick = drawn.letters.get(sides[0]) else continue
-    if line.words.starts_with("So ") {
-      expect in_terms_of_x.has(brick)
-      known[brick] = x
-    } else if line.words.contains("x") {
-      for below in [brick.place, brick.place + 1].map(place => brick_at(brick.level - 1, place)) {
-        expect known.has(below) or in_terms_of_x.has(below)
-      }
-
-      in_terms_of_x.add(brick)
-    } else {
-      expect not known.has(brick) and ways_to_find(brick, known).has(sides[1])
-      known[brick] = drawn.numbers[brick]
-    }
-  }
-
-  known
-}
+import ./pyramid { max_rows, min_rows }
+import ./reader { labels_in, read_pyramids, words_around_pyramids }
 
 table method_labeled(words: Str) -> Str? {
   "Adding only"      => "adding"
@@ -121,7 +35,8 @@ fn mark_pages(handouts: [Handout], request: Request) {
       expect puzzles[at].shaded() == Set.of(clues.keys())
       expect answer.shaded() == Set.of(clues.keys())
       expect puzzles[at].letters.is_empty() and puzzles[at].lines.is_empty()
-      expect follow_working(clues, answer) == answer.numbers
+      expect follow_working(clues, answer.letters, answer.lines.map(line => line.words))
+        == answer.numbers
 
       method = method_for(rows, clues.keys())
       expect methods_named_on(handout.sheet) == [method]

@@ -1,4 +1,5 @@
-import ./model { all_bricks, brick_at, numbers_in }
+import ./marking { follow_working }
+import ./model { all_bricks, brick_at, choices, numbers_in }
 
 fn working_for(bottom: [Int], shown: [Brick]) -> Working {
   solution = solver.solve(bottom.size, numbers_in(shown, bottom)) else panic("it can be solved")
@@ -37,4 +38,17 @@ test "an unknown is named, added upward, solved for and put back" {
 test "the tallest pyramid has a different letter in each empty brick" {
   letters = working_for(List.filled(8, 1), all_bricks(8)[..8]).letters.values()
   expect Set.of(letters).size == 28 and letters[22..24] == ["Z", "A′"]
+}
+
+test "a pupil can follow the working for every set of clues that's solved, on up to five rows" {
+  bottom = [3, 8, 1, 20, 6][..each(3, 4, 5)]
+  all = all_bricks(bottom.size)
+  for shown in choices(all, bottom.size) {
+    clues = numbers_in(shown, bottom)
+    solution = solver.solve(bottom.size, clues) else continue
+    working = Working.of(solution)
+    letters = Map.of_pairs(working.letters.map((brick, letter) => (copy letter, brick)))
+    lines = working.lines.map(line => line.words)
+    expect follow_working(clues, letters, lines) == numbers_in(all, bottom)
+  }
 }
