@@ -1,5 +1,6 @@
 // These tests run the real main on a simulated machine.
 import server/scenarios { CommandResult, check_concurrent, read_file, run_command, set_disk_fault }
+import server/scenarios { power_loss, write_file }
 import ./model { brick_at }
 import ./reader { read_pyramids }
 
@@ -99,5 +100,36 @@ test "a disk that fails partway never leaves a sheet beside another run's key" w
         expect result.exit_code == 0 and has_new_sheet and key is not none
       }
     }
+  })
+}
+
+test "nor does a run that's killed or loses power partway" with scenarios {
+  with_tool(() => {
+    expect run_command("20 --rows 3 --seed 1").exit_code == 0
+    result = simulate(() => run_command("30 --rows 3 --seed 2"))
+    power_loss()
+    for version in ["adding", "backward", "unknown"] {
+      sheet = saved("sheets/{version}.svg")
+      key = read_file("sheets/{version}-key.svg")
+      expect sheet.ends_with("</svg>\n")
+      if key is some(svg) {
+        expect svg.ends_with("</svg>\n") and svg.contains("Seed 2") == sheet.contains("Seed 2")
+      }
+
+      if result.exit_code == 0 { expect sheet.contains("Seed 2") and key is not none }
+    }
+  })
+}
+
+test "a shorter run replaces its own pages, and leaves other files alone" with scenarios {
+  with_tool(() => {
+    expect run_command("41 42 43 44 45 --seed 1").exit_code == 0
+    write_file("sheets/class-list.txt", "Ann")
+    expect run_command("60 --seed 2").exit_code == 0
+    expect tops_on("sheets/unknown.svg", 4) == [60]
+    expect tops_on("sheets/unknown-key.svg", 4) == [60]
+    expect tops_on("sheets/unknown-2.svg", 4) == [45]
+    expect tops_on("sheets/unknown-key-2.svg", 4) == [45]
+    expect saved("sheets/class-list.txt") == "Ann"
   })
 }
