@@ -11,6 +11,10 @@ pub spec fn value_of(term: Term, x: Int) -> Int { term.xs * x + term.units }
 pub data Sum { brick: Brick, left: Term, right: Term }
 
 pub fn Sum.term(self) -> Term {
+  claim every x: Int {
+    value_of(result, x) == value_of(@left, x) + value_of(@right, x)
+  }
+
   Term { xs: @left.xs + @right.xs, units: @left.units + @right.units }
 }
 
@@ -118,15 +122,28 @@ pub fn solve_for(rows: Rows, known: Numbers, unknown: Brick) -> Algebra? {
     left = terms.get(brick.left()) else continue
     right = terms.get(brick.right()) else continue
     sum = Sum { brick, left, right }
+
+    // The brick is the sum of the two beneath it, in any pyramid that fits.
+    prove every pyramid: Pyramid {
+      if pyramid.rows == rows and fits(pyramid, known) {
+        adds_up(sum, pyramid, pyramid.at(unknown))
+      }
+    } by {
+      prove pyramid.at(brick) == pyramid.at(brick.left()) + pyramid.at(brick.right())
+      prove pyramid.at(brick.left()) == value_of(left, pyramid.at(unknown))
+      prove pyramid.at(brick.right()) == value_of(right, pyramid.at(unknown))
+    }
+
     if known.get(brick) is some(total) {
       if sum.term().xs == 0 { continue }
       x = try solve_equation(sum.term(), total)
 
-      // Stating this first keeps the proof quick.
+      // The pyramid's own number solves the equation, and only one number does.
       prove every pyramid: Pyramid {
-        if pyramid.rows == rows and fits(pyramid, known) {
-          adds_up(sum, pyramid, pyramid.at(unknown)) and pyramid.at(unknown) == x
-        }
+        if pyramid.rows == rows and fits(pyramid, known) { pyramid.at(unknown) == x }
+      } by {
+        prove adds_up(sum, pyramid, pyramid.at(unknown))
+        prove value_of(sum.term(), pyramid.at(unknown)) == total
       }
 
       used = leading_to(Set.of([brick.left(), brick.right()]), sums)

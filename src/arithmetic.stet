@@ -194,8 +194,11 @@ pub fn fill_in(rows: Rows, edit known: Numbers) -> List<Step> {
   // If it leaves a brick empty, so would any other order. If it subtracts, adding alone gets stuck.
   claim if arithmetic_will_do(rows, old known) { is_complete(rows, known) }
   claim if adding_will_do(rows, old known) { only_adds(result) }
+
+  // Each step uses only what's known by then, and nothing is filled in without a step.
   claim can_follow(result, rows, SpecMap.of(old known))
   claim identical(SpecMap.of(known), after(result, SpecMap.of(old known)))
+
   claim every brick: Brick {
     if (old known).has(brick) { known.has(brick) }
   }
