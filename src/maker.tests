@@ -137,6 +137,13 @@ test "a run uses no bottom row twice while there are plenty" {
   expect bottoms.size == 18
 }
 
+test "a run uses no pattern of gaps twice while there are plenty" {
+  // Four rows have 48 backward patterns that show the top.
+  var maker = Maker.new(4, seed: each(0..5))
+  patterns = List.filled_by(12, _ => layout(maker.versions(500).backward))
+  expect Set.of(patterns).size == 12
+}
+
 test "on three rows, only the corners need an unknown" {
   patterns = choices(all_bricks(3), 3).filter(shown => is_basis(3, shown))
   expect patterns.filter(shown => method_for(3, shown) == "unknown")
