@@ -41,24 +41,36 @@ that every puzzle has to meet.
 
 ## What's proved
 
-These hold for every puzzle that the program makes, up to the point where it's drawn.
+The proofs hold for every puzzle that the program makes, and stop where it's handed over to be
+drawn. They don't say that the search finds a puzzle, or that a run can't panic.
 
 **Proved**
 - Every brick is a positive whole number, and the sum of the two beneath it.
 - The revealed bricks determine every other brick: no second pyramid fits them.
-- A puzzle is classed as needing an unknown only if adding and subtracting get stuck, in any order.
+- A page is only given puzzles that earn its version's label:
+  - "Adding only" can be finished by adding.
+  - "Working backward" can be finished by adding and subtracting, but by no order of additions alone.
+  - "Using an unknown" can't be finished by any order of additions and subtractions.
 - The solution has the right number for every brick. Each addition and subtraction in it, each pair
   of terms that it adds and its value of x are true of the pyramid.
+- The solution uses only what's revealed or already worked out. Each step fills an empty brick from
+  two known ones that touch it, each term is built from the two bricks beneath it, and x comes from
+  an equation at a known brick. Every brick that isn't a clue is found in one of those ways.
+- The tops that it picks are different, rising, and from the table's top to three times that.
 
 **Checked on every run,** with a proof that the check can't be skipped
 - No revealed brick follows from the others. For each, the program builds a second pyramid of
   positive whole numbers that agrees with all the clues but that one.
-- The three versions have the top that was asked for, and the solver classes each as its version.
+- The three versions have the top that was asked for.
 
 **Only tested**
-- The pages show those puzzles, under the right labels, with no answers on a pupil's sheet. The
-  tests read the SVG back, and mark it against a separate model.
-- Each printed line of a key is true, and uses only what's known by then.
-- "Adding only" needs no subtraction, and "Working backward" does.
+- The pages show those puzzles in order, with the right label and advice, the clues shaded, and no
+  answers on a pupil's sheet. The tests read the SVG back, and mark it against a separate model.
+- The key prints the solution faithfully. The tests follow each printed line from the clues alone.
+- Numbers fit their bricks, and no text runs into other text or off the paper. This goes by Arial's
+  widths, and not by a real browser.
+- The search keeps to the preferences in NOTES.md, such as different bottom rows for the three
+  versions.
 - The elimination is right, and the search finds puzzles for the tops in the table.
-- A failed save, or two runs at once, never leaves a sheet beside another run's key.
+- A failed save, a kill, a power cut, or two runs at once, never leaves a sheet beside another run's
+  key. A run leaves other files alone.
