@@ -48,6 +48,15 @@ test "with no tops, it fills a page, and the printed seed repeats it" with scena
   })
 }
 
+test "the tops and the seed that are printed on a sheet make its key again" with scenarios {
+  with_tool(() => {
+    expect run_command("--seed 1").exit_code == 0
+    expect tops_on("sheets/unknown.svg", 4) == [58, 65, 69, 76]
+    expect run_command("58 65 69 76 --seed 1 --out again").exit_code == 0
+    expect saved("again/unknown-key.svg") == saved("sheets/unknown-key.svg")
+  })
+}
+
 test "tops that don't fit go on further pages" with scenarios {
   with_tool(() => {
     expect run_command("41 42 43 44 45 --paper letter").exit_code == 0
