@@ -102,3 +102,15 @@ test "with no tops, it fills one page with rising tops, up to three times the ta
   expect tops.all(top => lowest <= top <= 3 * lowest)
   mark_pages(handouts, Request { ..request, tops })
 }
+
+test "the tops that a lesson shows make it again, whoever chose them" (
+  rows: Rows,
+  paper: Paper,
+  seed: Int,
+  named: Top?,
+) {
+  tops: List<Top> = if named is some(top) { [max(top, roomy_top(rows))] } else { [] }
+  request = Request { tops, rows, paper, seed }
+  first = prepare(request)
+  expect prepare(Request { ..request, tops: first.tops }) == first
+}
