@@ -22,6 +22,7 @@ Each has a worked key, such as `unknown-key.svg`. To print a page, open it in a 
 
 Pyramids have 3 to 8 rows, and 4 by default. Those that don't fit go on to `adding-2.svg` and so
 on. Every page shows its seed, and the same command with that `--seed` makes the same pages again.
+If it picked the tops, you can leave them out again or type them all in, in order.
 
 A top can be up to 1,000,000. A very small one may be refused, since it leaves no room for a fair
 puzzle. These tops and larger ones have plenty:

@@ -20,11 +20,13 @@ pub fn prepare(request: Request) -> Lesson {
   claim if succeeds and not request.tops.is_empty() { result.tops == request.tops }
 
   Request { rows, paper, seed, .. } = request
-  var search = Maker.new(rows, seed), tops = copy request.tops
-  if tops.is_empty() {
-    tops = search.any_tops(Grid.fullest(rows, roomy_top(rows)).size())
-  }
+  var search = Maker.new(rows, seed)
+  picked = search.any_tops(Grid.fullest(rows, roomy_top(rows)).size())
+  tops = if request.tops.is_empty() { picked } else { request.tops }
 
+  // A page doesn't say who chose its tops, so typing in the picked ones gives the same puzzles.
+  // Other tops start the seed afresh, as they did on the pages that teachers have already printed.
+  if tops != picked { search = Maker.new(rows, seed) }
   all_versions = tops.map(top => search.versions(top))
 
   // Each version has the tops that were asked for, in their order.
