@@ -79,6 +79,14 @@ test "a top that's too small is refused, and nothing is saved" with scenarios {
   })
 }
 
+test "a round top that leaves little room, but has fair puzzles, isn't refused" with scenarios {
+  (rows, top): (Rows, Int) = each((6, 45), (7, 100), (8, 200))
+  with_tool(() => {
+    expect run_command("--rows {rows} {top} --seed 1").exit_code == 0
+    expect tops_on("sheets/unknown.svg", rows) == [top]
+  })
+}
+
 test "bad options exit with 2, and a folder that can't be made with 3" with scenarios {
   with_tool(() => {
     for arguments in ["0", "-5", "1000001", "ten", "--rows 2", "--rows 9", "--paper a3"] {
