@@ -1,6 +1,6 @@
 // Turns a teacher's request into finished pages.
 import ./key
-import ./maker { Maker, Top, is_version, roomy_top }
+import ./maker { Maker, Top, is_version, roomy_top, smallest_top }
 import ./page { Grid, Page, Paper }
 import ./pyramid { Rows }
 import ./sheet
@@ -18,6 +18,7 @@ pub data Lesson { tops: List<Top>, handouts: List<Handout> }
 
 pub fn prepare(request: Request) -> Lesson {
   claim if succeeds and not request.tops.is_empty() { result.tops == request.tops }
+  claim fails == any top in request.tops { top < smallest_top(request.rows) }
 
   Request { rows, paper, seed, .. } = request
   var search = Maker.new(rows, seed)

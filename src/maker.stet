@@ -31,15 +31,25 @@ pub spec fn is_version(puzzle: Puzzle, rows: Rows, top: Top, method: Method) -> 
 
 pub type TopTooSmall { pub top: Top, pub rows: Rows }
 
-// The top of a pyramid that stands on ones.
-pub fn smallest_top(rows: Rows) -> Top { 1 << (rows - 1) }
+// No smaller top has a fair puzzle that shows it and needs an unknown. slow/smallest_tops.stet
+// checks that, by trying every pattern of clues.
+pub table smallest_top(rows: Rows) -> Top {
+  3 => 6
+  4 => 11
+  5 => 24
+  6 => 42
+  7 => 89
+  8 => 163
+}
+
+pub fn top_on_ones(rows: Rows) -> Top { 1 << (rows - 1) }
 
 // From here up, fair puzzles are common enough that the search can be relied on.
 pub fn roomy_top(rows: Rows) -> Top {
   // This is the README's table.
   claim result == [16, 32, 64, 128, 256, 512][rows - 3]
 
-  4 * smallest_top(rows)
+  4 * top_on_ones(rows)
 }
 
 // It remembers what it has made, so as not to repeat itself.
@@ -70,7 +80,10 @@ pub fn Maker.versions(edit self, top: Top) -> Versions {
 
   claim @rows == old @rows
 
-  if top < smallest_top(@rows) { fail TopTooSmall { top, rows: @rows } }
+  // A top is refused only if it has no fair puzzles, and never by bad luck.
+  claim fails == (top < smallest_top(@rows))
+
+  if top < top_on_ones(@rows) { fail TopTooSmall { top, rows: @rows } }
 
   // The scarcest kind goes first, while it has every bottom row to choose from.
   unknown = @search(top, :unknown, [])
@@ -133,12 +146,12 @@ fn candidates(edit rng: random.Rng, rows: Rows, method: Method) -> List<Brick> {
 
 // Starts from a row of ones, and shares out the rest of the top in random proportions.
 fn random_pyramid(edit rng: random.Rng, rows: Rows, top: Top) -> Pyramid {
-  require top >= smallest_top(rows)
+  require top >= top_on_ones(rows)
   claim result.rows == rows and result.top() == top
 
   counts = weights(rows, top_brick(rows))
   shares = List.filled_by(rows, _ => rng.between(1, 1000))
-  spare = top - smallest_top(rows)
+  spare = top - top_on_ones(rows)
   var bottom = shares.map(share => 1 + spare * share / weighted_sum(counts, shares))
 
   // Rounding down leaves a little over. The corners count once each, so it can always be placed.
