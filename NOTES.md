@@ -17,18 +17,20 @@
    "Working backward" that they don't but adding alone does, and "Adding only" that adding will do.
 6. Every line of a key is true, and uses only what's revealed or already worked out.
 7. A pupil's sheet shows the clues and none of the answers, and its key is for the same pyramids.
+8. A top is refused only if it has no fair puzzles, whatever the seed.
+9. The same rows, tops and seed give the same puzzles, whether the tops were picked or typed.
 
 ## Other rules
 - The limits of 8 rows and a top of 1,000,000 are what stays legible on a page.
-- If any top is refused, nothing is saved. The search is bounded, so below the README's table it may
-  refuse a top that has a rare fair puzzle, and another seed may find it.
+- If any top is refused, nothing is saved.
+- Where fair puzzles are too rare for the search to find one, it uses a fixed pattern of gaps.
 - One unknown is always enough, and the key never subtracts a term that has x in it. Clues that
   would need more aren't used.
 - The search picks the best of 20 fair puzzles. It prefers, in this order: a bottom row that differs
   from the other two versions', one that's new to the run, a backward puzzle that's at least half
   subtraction, a new pattern of gaps, and few repeated numbers. Three rows have only one pattern
   that needs an unknown, the corners.
-- With no tops given, it picks different ones, in rising order, from the table's top to three times
+- With no tops given, it picks different ones, in rising order, from the roomy top to three times
   that.
 - A run replaces pages of the same names without asking, and leaves other files alone. That includes
   the later pages of an earlier, longer run.

@@ -24,12 +24,13 @@ Pyramids have 3 to 8 rows, and 4 by default. Those that don't fit go on to `addi
 on. Every page shows its seed, and the same command with that `--seed` makes the same pages again.
 If it picked the tops, you can leave them out again or type them all in, in order.
 
-A top can be up to 1,000,000. A very small one may be refused, since it leaves no room for a fair
-puzzle. These tops and larger ones have plenty:
+A top can be up to 1,000,000. One below the smallest in this table is refused, since it leaves no
+room for a fair puzzle. Just above it, puzzles have many 1s and look alike. A roomy top has plenty.
 
 | Rows | 3 | 4 | 5 | 6 | 7 | 8 |
 |-|-|-|-|-|-|-|
-| Top | 16 | 32 | 64 | 128 | 256 | 512 |
+| Smallest top | 6 | 11 | 24 | 42 | 89 | 163 |
+| Roomy top | 16 | 32 | 64 | 128 | 256 | 512 |
 
 It exits with 1 for a top that's too small, 2 for a bad option, and 3 if it can't save.
 
@@ -43,7 +44,7 @@ that every puzzle has to meet.
 ## What's proved
 
 The proofs hold for every puzzle that the program makes, and stop where it's handed over to be
-drawn. They don't say that the search finds a puzzle, or that a run can't panic.
+drawn. They don't say that a run can't panic.
 
 **Proved**
 - Every brick is a positive whole number, and the sum of the two beneath it.
@@ -57,7 +58,8 @@ drawn. They don't say that the search finds a puzzle, or that a run can't panic.
 - The solution uses only what's revealed or already worked out. Each step fills an empty brick from
   two known ones that touch it, each term is built from the two bricks beneath it, and x comes from
   an equation at a known brick. Every brick that isn't a clue is found in one of those ways.
-- The tops that it picks are different, rising, and from the table's top to three times that.
+- The tops that it picks are different, rising, and from the roomy top to three times that.
+- A top is refused as too small if it's below the smallest top, and never otherwise.
 
 **Checked on every run,** with a proof that the check can't be skipped
 - No revealed brick follows from the others. For each, the program builds a second pyramid of
@@ -72,6 +74,8 @@ drawn. They don't say that the search finds a puzzle, or that a run can't panic.
   widths, and not by a real browser.
 - The search keeps to the preferences in NOTES.md, such as different bottom rows for the three
   versions.
-- The elimination is right, and the search finds puzzles for the tops in the table.
+- The elimination is right, and every top that's accepted gets its puzzles without a panic.
+- No top below the smallest has three fair puzzles. `stet run slow/smallest_tops.stet` tries every
+  pattern of clues that shows the top.
 - A failed save, a kill, a power cut, or two runs at once, never leaves a sheet beside another run's
   key. A run leaves other files alone.

@@ -12,8 +12,9 @@ fn needs_an_unknown(rows: Rows, shown: [Brick]) -> Bool {
   not is_complete(rows, known)
 }
 
-// A clue is fair if the bottom row stays positive when it's nudged one way or the other. Returns the
-// lowest top that raising `bottom` to allow that for every clue can give, or `best` if that's lower.
+// A clue is fair if the bottom row stays positive when it's nudged one way or the other. Returns
+// the lowest top that raising `bottom` to allow that for every clue can give, or `best` if that's
+// lower.
 fn lowest_top(counts: [Int], bottom: [Int], clues: [Clue], best: Int) -> Int {
   top = weighted_sum(counts, bottom)
   if top >= best { return best }
@@ -31,7 +32,10 @@ fn lowest_top(counts: [Int], bottom: [Int], clues: [Clue], best: Int) -> Int {
 fn search(rows: Rows, shown: [Brick], rest: [Brick], best: Int) -> Int {
   if shown.size < rows {
     var lowest = best
-    for at, brick in rest { lowest = search(rows, shown + [brick], rest[at + 1..], lowest) }
+    for at, brick in rest {
+      lowest = search(rows, shown + [brick], rest[at + 1..], lowest)
+    }
+
     return lowest
   }
 

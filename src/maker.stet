@@ -5,6 +5,7 @@ import ./elimination { pick_clues, weighted_sum, weights }
 import ./puzzle { Puzzle }
 import ./pyramid { Brick, Pyramid, Rows, bricks, top_brick }
 import ./solver { Method }
+import ./tight
 
 // A longer number wouldn't be legible on a brick of the tallest pyramid.
 pub const max_top = 1_000_000
@@ -42,14 +43,12 @@ pub table smallest_top(rows: Rows) -> Top {
   8 => 163
 }
 
-pub fn top_on_ones(rows: Rows) -> Top { 1 << (rows - 1) }
-
-// From here up, fair puzzles are common enough that the search can be relied on.
+// From here up, fair puzzles are common and varied.
 pub fn roomy_top(rows: Rows) -> Top {
   // This is the README's table.
   claim result == [16, 32, 64, 128, 256, 512][rows - 3]
 
-  4 * top_on_ones(rows)
+  1 << (rows + 1)
 }
 
 // It remembers what it has made, so as not to repeat itself.
@@ -83,7 +82,7 @@ pub fn Maker.versions(edit self, top: Top) -> Versions {
   // A top is refused only if it has no fair puzzles, and never by bad luck.
   claim fails == (top < smallest_top(@rows))
 
-  if top < top_on_ones(@rows) { fail TopTooSmall { top, rows: @rows } }
+  if top < smallest_top(@rows) { fail TopTooSmall { top, rows: @rows } }
 
   // The scarcest kind goes first, while it has every bottom row to choose from.
   unknown = @search(top, :unknown, [])
@@ -94,25 +93,42 @@ pub fn Maker.versions(edit self, top: Top) -> Versions {
 
 // `neighbors` are the pyramids that the other versions have in this place on the page.
 fn Maker.search(edit self, top: Top, method: Method, neighbors: [Pyramid]) -> Puzzle {
-  claim if succeeds { is_version(result, @rows, top, method) }
+  require top >= smallest_top(@rows)
+  claim is_version(result, @rows, top, method)
   claim @rows == old @rows
 
+  ones = List.filled(@rows, 1)
   var shortlist = List<Puzzle>()
   for _ in 0..max_attempts {
     invariant every puzzle in shortlist { is_version(puzzle, @rows, top, method) }
 
-    pyramid = random_pyramid(edit @rng, @rows, top)
+    pyramid = random_pyramid(edit @rng, @rows, ones, top)
     clues = pick_clues(@rows, candidates(edit @rng, @rows, method))
     puzzle = Puzzle.new(pyramid, clues) else continue
     if puzzle.solution.method() == method { shortlist.push(puzzle) }
     if shortlist.size == shortlist_size { break }
   }
 
-  best = shortlist.min_by(puzzle => @dullness(puzzle, neighbors))
-    else fail TopTooSmall { top, rows: @rows }
+  if shortlist.is_empty() {
+    for _ in 0..shortlist_size { shortlist.push(tight_puzzle(edit @rng, @rows, top, method)) }
+  }
+
+  best = shortlist.min_by(puzzle => @dullness(puzzle, neighbors)) else panic("it isn't empty")
   @used_bottoms.add(best.pyramid.bottom())
   @used_layouts.add(layout(best))
   best
+}
+
+// A puzzle on a pattern that's known to be fair, for when the search has found none.
+fn tight_puzzle(edit rng: random.Rng, rows: Rows, top: Top, method: Method) -> Puzzle {
+  require top >= smallest_top(rows)
+  claim is_version(result, rows, top, method)
+
+  pattern = tight.pattern(rows, method)
+  pyramid = random_pyramid(edit rng, rows, pattern.least_bottom, top)
+  puzzle = Puzzle.new(pyramid, pick_clues(rows, pattern.shown)) else panic("the pattern is fair")
+  if puzzle.solution.method() != method { panic("the pattern calls for this method") }
+  puzzle
 }
 
 // Ranks fair puzzles, with the worst fault first.
@@ -144,15 +160,17 @@ fn candidates(edit rng: random.Rng, rows: Rows, method: Method) -> List<Brick> {
   [top_brick(rows)] + lower
 }
 
-// Starts from a row of ones, and shares out the rest of the top in random proportions.
-fn random_pyramid(edit rng: random.Rng, rows: Rows, top: Top) -> Pyramid {
-  require top >= top_on_ones(rows)
+// Starts from the least bottom row, and shares out the rest of the top in random proportions.
+fn random_pyramid(edit rng: random.Rng, rows: Rows, least: [Int], top: Top) -> Pyramid {
+  require least.size == rows
   claim result.rows == rows and result.top() == top
 
   counts = weights(rows, top_brick(rows))
   shares = List.filled_by(rows, _ => rng.between(1, 1000))
-  spare = top - top_on_ones(rows)
-  var bottom = shares.map(share => 1 + spare * share / weighted_sum(counts, shares))
+  spare = top - weighted_sum(counts, least)
+  if spare < 0 { panic("the top leaves room for the least row") }
+  total_shares = weighted_sum(counts, shares)
+  var bottom = List.filled_by(rows, at => least[at] + spare * shares[at] / total_shares)
 
   // Rounding down leaves a little over. The corners count once each, so it can always be placed.
   var left_over = top - weighted_sum(counts, bottom)
@@ -163,7 +181,7 @@ fn random_pyramid(edit rng: random.Rng, rows: Rows, top: Top) -> Pyramid {
     left_over -= counts[at]
   }
 
-  pyramid = Pyramid.on(bottom) else panic("the row only grew from ones")
+  pyramid = Pyramid.on(bottom) else panic("the row only grew")
   if pyramid.top() != top { panic("the weights give the top") }
   pyramid
 }

@@ -2,19 +2,19 @@ import ./pyramid { max_rows, min_rows }
 import ./model { all_bricks, all_rows, brick_at, choices, is_basis, method_for, needs_every_clue }
 import ./model { number_in, numbers_in }
 
+fn check_version(puzzle: Puzzle, rows: Rows, top: Top, method: Method) {
+  shown = puzzle.clues.keys()
+  expect number_in(top_brick(rows), puzzle.pyramid.bottom()) == top
+  expect puzzle.clues == numbers_in(shown, puzzle.pyramid.bottom())
+  expect is_basis(rows, shown)
+  expect method_for(rows, shown) == method.name
+  expect shown.has(top_brick(rows)) == (method != :adding)
+}
+
 fn check_versions(rows: Rows, top: Top, seed: Int) {
   var maker = Maker.new(rows, seed)
   versions = maker.versions(top)
-  for method in Method.all {
-    puzzle = versions.by(method)
-    shown = puzzle.clues.keys()
-    expect number_in(top_brick(rows), puzzle.pyramid.bottom()) == top
-    expect puzzle.clues == numbers_in(shown, puzzle.pyramid.bottom())
-    expect is_basis(rows, shown)
-    expect method_for(rows, shown) == method.name
-    expect shown.has(top_brick(rows)) == (method != :adding)
-  }
-
+  for method in Method.all { check_version(versions.by(method), rows, top, method) }
   expect Set.of(Method.all.map(method => copy versions.by(method).pyramid.bottom())).size == 3
 }
 
@@ -29,6 +29,26 @@ test "the three versions share the top, differ beneath it, and earn their labels
 test "the smallest roomy top and the largest top work at every height" {
   rows: Rows = each(min_rows..=max_rows)
   check_versions(rows, each(roomy_top(rows), max_top), seed: 1)
+}
+
+test "the tight patterns are fair and earn their labels, with any top that's accepted" (
+  rows: Rows,
+  method: Method,
+  top: Top,
+  seed: Int,
+) {
+  var rng = random.new(seed)
+  for accepted in [smallest_top(rows), max(top, smallest_top(rows))] {
+    check_version(tight_puzzle(edit rng, rows, accepted, method), rows, accepted, method)
+  }
+}
+
+test "the smallest top in the README works at every height, and the one below it is refused" {
+  rows: Rows = each(min_rows..=max_rows)
+  smallest: Top = [6, 11, 24, 42, 89, 163][rows - min_rows]
+  check_versions(rows, smallest, seed: 1)
+  var maker = Maker.new(rows, seed: 1)
+  expect maker.versions(smallest - 1) fails TopTooSmall { .. }
 }
 
 // Whether any fair puzzle with this top shows it, and calls for this method.

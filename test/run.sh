@@ -9,12 +9,16 @@ for version in adding backward unknown; do
   grep -q '>100<' "sheets/$version-key.svg"
 done
 
-# The tallest pyramids, at the smallest top that's promised and at the largest that's allowed.
+# The tallest pyramids, at the smallest top with plenty of room and at the largest that's allowed.
 "$PROGRAM" --rows 8 --out tall 512 1000000 > printed
 grep -q '>512<' tall/unknown.svg
 grep -q '>1000000<' tall/unknown-2.svg
 
-# The longest search: a top that can be built, but has no fair puzzle.
+# The longest search: the smallest top that has fair puzzles.
+"$PROGRAM" --rows 8 --out tight 163 > printed
+grep -q '>163<' tight/unknown.svg
+
+# A top that can be built, but has no fair puzzle.
 code=0
 "$PROGRAM" --rows 8 --out refused 128 2> message || code=$?
 [ "$code" = 1 ]

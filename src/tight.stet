@@ -1,0 +1,45 @@
+// Patterns of clues that are fair with the smallest tops, where a random search seldom finds any.
+import ./pyramid { Brick, Rows, top_brick }
+import ./solver { Method }
+
+// The clues are fair on this bottom row. Raising any of its numbers keeps them fair, since that
+// only leaves more room for other pyramids.
+pub data Pattern { shown: List<Brick>, least_bottom: List<Int> }
+
+pub fn pattern(rows: Rows, method: Method) -> Pattern {
+  bottom_row = List.filled_by(rows, place => Brick { level: 0, place })
+  match method {
+    :adding => Pattern { shown: bottom_row, least_bottom: List.filled(rows, 1) }
+    :backward => Pattern {
+      shown: [top_brick(rows)] + bottom_row[..rows - 1],
+      least_bottom: List.filled(rows - 1, 1) + [backward_corner(rows)],
+    }
+    :unknown => {
+      (places, least_bottom) = unknown_pattern(rows)
+      lower = places.map(((level, place)) => Brick { level, place })
+      Pattern { shown: [top_brick(rows)] + lower, least_bottom }
+    }
+  }
+}
+
+// The hidden corner has to stay positive when any other brick of its row grows by one. So it's one
+// more than the most times that a brick counts toward the top.
+table backward_corner(rows: Rows) -> Int {
+  3 => 3
+  4 => 4
+  5 => 7
+  6 => 11
+  7 => 21
+  8 => 36
+}
+
+// The level and place of each clue below the top, and the least bottom row. No pattern that needs
+// an unknown has a lower top.
+table unknown_pattern(rows: Rows) -> (List<(Size, Size)>, List<Int>) {
+  3 => ([(0, 0), (0, 2)], [1, 2, 1])
+  4 => ([(0, 0), (0, 1), (0, 3)], [1, 1, 2, 1])
+  5 => ([(0, 0), (0, 1), (0, 3), (2, 1)], [1, 1, 2, 1, 3])
+  6 => ([(0, 0), (0, 1), (0, 2), (0, 3), (0, 5)], [1, 1, 1, 1, 3, 1])
+  7 => ([(0, 1), (0, 2), (0, 3), (0, 4), (1, 0), (1, 5)], [2, 1, 1, 1, 1, 5, 1])
+  8 => ([(0, 0), (0, 1), (0, 2), (0, 3), (0, 4), (0, 5), (0, 7)], [1, 1, 1, 1, 1, 1, 6, 1])
+}
