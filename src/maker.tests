@@ -97,6 +97,10 @@ test "the three versions differ beneath the top, even once a run has used every 
   }
 }
 
+test "they differ too where the search finds very few fair puzzles" {
+  check_versions(rows: 6, top: 47, seed: 49)
+}
+
 fn four_rows(bottom: [Int], shown: [Brick]) -> Puzzle {
   pyramid = Pyramid.on(bottom) else panic("the row is positive")
   Puzzle.new(pyramid, pick_clues(4, shown)) else panic("it's fair")
