@@ -82,6 +82,13 @@ pub fn Maker.versions(edit self, top: Top) -> Versions {
   // A top is refused only if it has no fair puzzles, and never by bad luck.
   claim fails == (top < smallest_top(@rows))
 
+  // Pupils who sit side by side never have the same pyramid for the same question.
+  claim if succeeds {
+    every one: Method, other: Method {
+      if one != other { result.by(one).pyramid != result.by(other).pyramid }
+    }
+  }
+
   if top < smallest_top(@rows) { fail TopTooSmall { top, rows: @rows } }
 
   // The scarcest kind goes first, while it has every bottom row to choose from.
