@@ -4,13 +4,13 @@
 - Does a clue "follow from the others" if only the ban on zero, negatives and fractions forces it?
   Taken as yes, which is the stricter reading. So the smallest tops are refused: a top of 8 on four
   rows would give away the whole pyramid by itself.
-- Are the three versions one pyramid with different clues? Taken as no. They share the top and,
-  where the top leaves a choice, have different bottom rows, so that one pupil's clues aren't a
-  neighbor's answers.
+- Are the three versions one pyramid with different clues? Taken as no. They share the top and
+  have different bottom rows, so that one pupil's clues aren't a neighbor's answers.
 
 ## Rules that must always hold
 1. Every brick is a positive whole number, and the sum of the two beneath it.
-2. The three versions have the same top number, the one that the teacher asked for.
+2. The three versions have the same top number, the one that the teacher asked for, and three
+   different pyramids beneath it.
 3. The revealed bricks determine every other brick, so a pupil can't get a second right answer.
 4. No revealed brick follows from the others.
 5. A sheet's label is honest. "Using an unknown" means that adding and subtracting get stuck,
@@ -26,10 +26,9 @@
 - Where fair puzzles are too rare for the search to find one, it uses a fixed pattern of gaps.
 - One unknown is always enough, and the key never subtracts a term that has x in it. Clues that
   would need more aren't used.
-- The search picks the best of 20 fair puzzles. It prefers, in this order: a bottom row that differs
-  from the other two versions', one that's new to the run, a backward puzzle that's at least half
-  subtraction, a new pattern of gaps, and few repeated numbers. Three rows have only one pattern
-  that needs an unknown, the corners.
+- The search picks the best of 20 fair puzzles. It prefers, in this order: a bottom row that's new
+  to the run, a backward puzzle that's at least half subtraction, a new pattern of gaps, and few
+  repeated numbers. Three rows have only one pattern that needs an unknown, the corners.
 - With no tops given, it picks different ones, in rising order, from the roomy top to three times
   that.
 - A run replaces pages of the same names without asking, and leaves other files alone. That includes

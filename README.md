@@ -49,6 +49,7 @@ drawn. They don't say that a run can't panic.
 **Proved**
 - Every brick is a positive whole number, and the sum of the two beneath it.
 - The revealed bricks determine every other brick: no second pyramid fits them.
+- The three versions of a question are three different pyramids.
 - A page is only given puzzles that earn its version's label:
   - "Adding only" can be finished by adding.
   - "Working backward" can be finished by adding and subtracting, but by no order of additions alone.
@@ -72,8 +73,7 @@ drawn. They don't say that a run can't panic.
 - The key prints the solution faithfully. The tests follow each printed line from the clues alone.
 - Numbers fit their bricks, and no text runs into other text or off the paper. This goes by Arial's
   widths, and not by a real browser.
-- The search keeps to the preferences in NOTES.md, such as different bottom rows for the three
-  versions.
+- The search keeps to the preferences in NOTES.md, such as not repeating a bottom row.
 - The elimination is right, and every top that's accepted gets its puzzles without a panic.
 - No top below the smallest has three fair puzzles. `stet run slow/smallest_tops.stet` tries every
   pattern of clues that shows the top.

@@ -101,32 +101,45 @@ pub fn Maker.versions(edit self, top: Top) -> Versions {
 // `neighbors` are the pyramids that the other versions have in this place on the page.
 fn Maker.search(edit self, top: Top, method: Method, neighbors: [Pyramid]) -> Puzzle {
   require top >= smallest_top(@rows)
-  claim is_version(result, @rows, top, method)
+  claim is_version(result, @rows, top, method) and not neighbors.has(result.pyramid)
   claim @rows == old @rows
 
-  ones = List.filled(@rows, 1)
-  var shortlist = List<Puzzle>()
-  for _ in 0..max_attempts {
+  var shortlist = random_puzzles(edit @rng, @rows, top, method)
+  loop {
     invariant every puzzle in shortlist { is_version(puzzle, @rows, top, method) }
 
-    pyramid = random_pyramid(edit @rng, @rows, ones, top)
-    clues = pick_clues(@rows, candidates(edit @rng, @rows, method))
-    puzzle = Puzzle.new(pyramid, clues) else continue
-    if puzzle.solution.method() == method { shortlist.push(puzzle) }
-    if shortlist.size == shortlist_size { break }
+    shortlist.retain(puzzle => not neighbors.has(puzzle.pyramid))
+    if not shortlist.is_empty() { break }
+
+    // Even on the smallest top, some of these differ from the neighbors, so the loop ends.
+    shortlist = List.filled_by(shortlist_size, _ => tight_puzzle(edit @rng, @rows, top, method))
   }
 
-  if shortlist.is_empty() {
-    for _ in 0..shortlist_size { shortlist.push(tight_puzzle(edit @rng, @rows, top, method)) }
-  }
-
-  best = shortlist.min_by(puzzle => @dullness(puzzle, neighbors)) else panic("it isn't empty")
+  best = shortlist.min_by(puzzle => @dullness(puzzle)) else panic("it isn't empty")
   @used_bottoms.add(best.pyramid.bottom())
   @used_layouts.add(layout(best))
   best
 }
 
-// A puzzle on a pattern that's known to be fair, for when the search has found none.
+// Fair puzzles on random patterns of clues. With a small top, it may find few or none.
+fn random_puzzles(edit rng: random.Rng, rows: Rows, top: Top, method: Method) -> List<Puzzle> {
+  require top >= smallest_top(rows)
+  claim every puzzle in result { is_version(puzzle, rows, top, method) }
+
+  ones = List.filled(rows, 1)
+  var found = List<Puzzle>()
+  for _ in 0..max_attempts {
+    pyramid = random_pyramid(edit rng, rows, ones, top)
+    clues = pick_clues(rows, candidates(edit rng, rows, method))
+    puzzle = Puzzle.new(pyramid, clues) else continue
+    if puzzle.solution.method() == method { found.push(puzzle) }
+    if found.size == shortlist_size { break }
+  }
+
+  found
+}
+
+// A puzzle on a pattern that's known to be fair, for when the random ones won't do.
 fn tight_puzzle(edit rng: random.Rng, rows: Rows, top: Top, method: Method) -> Puzzle {
   require top >= smallest_top(rows)
   claim is_version(result, rows, top, method)
@@ -139,13 +152,12 @@ fn tight_puzzle(edit rng: random.Rng, rows: Rows, top: Top, method: Method) -> P
 }
 
 // Ranks fair puzzles, with the worst fault first.
-fn Maker.dullness(self, puzzle: Puzzle, neighbors: [Pyramid]) -> (Bool, Bool, Bool, Bool, Int) {
+fn Maker.dullness(self, puzzle: Puzzle) -> (Bool, Bool, Bool, Int) {
   numbers = puzzle.solution.numbers.values()
   steps = puzzle.solution.opening
   is_mostly_adding = puzzle.solution.method() is :backward
     and 2 * steps.count(step => step.operation is :add) > steps.size
   (
-    neighbors.has(puzzle.pyramid),
     @used_bottoms.has(puzzle.pyramid.bottom()),
     is_mostly_adding,
     @used_layouts.has(layout(puzzle)),

@@ -101,6 +101,18 @@ test "they differ too where the search finds very few fair puzzles" {
   check_versions(rows: 6, top: 47, seed: 49)
 }
 
+test "the unknown version never takes the only pyramid of a tight backward puzzle" {
+  // The search would go on forever if it did. Five and seven rows have more than one pyramid, and
+  // eight have too many patterns to try here.
+  rows: Rows = each(3, 4, 6)
+  pyramid = Pyramid.on(tight.pattern(rows, :backward).least_bottom) else panic("it's positive")
+  expect pyramid.top() == smallest_top(rows)
+  for lower in choices(all_bricks(rows).filter(brick => brick != top_brick(rows)), rows - 1) {
+    puzzle = Puzzle.new(pyramid, pick_clues(rows, [top_brick(rows)] + lower)) else continue
+    expect puzzle.solution.method() == :backward
+  }
+}
+
 fn four_rows(bottom: [Int], shown: [Brick]) -> Puzzle {
   pyramid = Pyramid.on(bottom) else panic("the row is positive")
   Puzzle.new(pyramid, pick_clues(4, shown)) else panic("it's fair")
@@ -111,10 +123,10 @@ fn subtractions_in(puzzle: Puzzle) -> Int {
 }
 
 // What can be wrong with a backward puzzle, in the order that NOTES.md gives.
-type Fault = same_as_neighbor | used_bottom | mostly_adding | used_gaps | repeated_number
+type Fault = used_bottom | mostly_adding | used_gaps | repeated_number
 
 // How the search ranks a puzzle that has just these faults.
-fn rank_with(faults: [Fault]) -> (Bool, Bool, Bool, Bool, Int) {
+fn rank_with(faults: [Fault]) -> (Bool, Bool, Bool, Int) {
   bottom = if faults.has(:repeated_number) { [3, 8, 3, 20] } else { [3, 8, 2, 20] }
   puzzle = four_rows(
     bottom,
@@ -123,8 +135,7 @@ fn rank_with(faults: [Fault]) -> (Bool, Bool, Bool, Bool, Int) {
   var maker = Maker.new(4, seed: 1)
   if faults.has(:used_bottom) { maker.used_bottoms.add(bottom.list()) }
   if faults.has(:used_gaps) { maker.used_layouts.add(layout(puzzle)) }
-  neighbor = Pyramid.on(if faults.has(:same_as_neighbor) { bottom } else { [1, 1, 1, 1] })
-  maker.dullness(puzzle, [neighbor else panic("the row is positive")])
+  maker.dullness(puzzle)
 }
 
 // Six bricks are empty, so three subtractions are just enough.
