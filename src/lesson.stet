@@ -19,6 +19,12 @@ pub data Lesson { tops: List<Top>, handouts: List<Handout> }
 pub fn prepare(request: Request) -> Lesson {
   claim if succeeds and not request.tops.is_empty() { result.tops == request.tops }
   claim fails == any top in request.tops { top < smallest_top(request.rows) }
+  claim if succeeds and request.tops.is_empty() {
+    (every at in 1..result.tops.size { result.tops[at - 1] < result.tops[at] })
+      and every top in result.tops {
+        roomy_top(request.rows) <= top <= 3 * roomy_top(request.rows)
+      }
+  }
 
   Request { rows, paper, seed, .. } = request
   var search = Maker.new(rows, seed)
