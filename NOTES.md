@@ -3,9 +3,15 @@
 ## Open questions
 - Does a clue "follow from the others" if only the ban on zero, negatives and fractions forces it?
   Taken as yes, which is the stricter reading. So the smallest tops are refused: a top of 8 on four
-  rows would give away the whole pyramid by itself.
+  rows would give away the whole pyramid by itself. It also rules out 10 on four rows and 20 on five.
 - Are the three versions one pyramid with different clues? Taken as no. They share the top and
   have different bottom rows, so that one pupil's clues aren't a neighbor's answers.
+- Should a run clear out an earlier run's pages? Taken as no, so that it deletes nothing that it
+  doesn't replace. But a teacher who prints the whole folder gets the old `adding-2.svg` too. And a
+  save that fails or is killed can leave some versions new and others old, with different tops.
+- Should the sheet say which brick to call x? Taken as no, since choosing is part of the exercise.
+  But its advice to "add up to an equation" works only for some: on three rows, for one empty brick
+  of the three. A pupil who picks another has to subtract terms, and the key won't match their work.
 
 ## Rules that must always hold
 1. Every brick is a positive whole number, and the sum of the two beneath it.
@@ -31,5 +37,4 @@
   repeated numbers. Three rows have only one pattern that needs an unknown, the corners.
 - With no tops given, it picks different ones, in rising order, from the roomy top to three times
   that.
-- A run replaces pages of the same names without asking, and leaves other files alone. That includes
-  the later pages of an earlier, longer run.
+- A run replaces pages of the same names without asking, and leaves other files alone.

@@ -39,12 +39,14 @@ It exits with 1 for a top that's too small, 2 for a bad option, and 3 if it can'
 Each brick is a combination of the bottom row. src/elimination.stet goes through the bricks in a
 random order, and keeps each that isn't a combination of those before it. src/solver.stet then works
 the puzzle as a pupil would, which gives both its label and its key. src/puzzle.stet holds the rules
-that every puzzle has to meet.
+that every puzzle has to meet. Where fair puzzles are too rare to find at random, src/tight.stet has
+a pattern of clues that always works.
 
 ## What's proved
 
 The proofs hold for every puzzle that the program makes, and stop where it's handed over to be
-drawn. They don't say that a run can't panic.
+drawn. They don't say that each puzzle lands in the right place on a page, or that a run always
+finishes without a panic.
 
 **Proved**
 - Every brick is a positive whole number, and the sum of the two beneath it.
@@ -74,8 +76,10 @@ drawn. They don't say that a run can't panic.
 - Numbers fit their bricks, and no text runs into other text or off the paper. This goes by Arial's
   widths, and not by a real browser.
 - The search keeps to the preferences in NOTES.md, such as not repeating a bottom row.
-- The elimination is right, and every top that's accepted gets its puzzles without a panic.
+- The elimination is right, and every top that's accepted gets its puzzles.
 - No top below the smallest has three fair puzzles. `stet run slow/smallest_tops.stet` tries every
   pattern of clues that shows the top.
+- The same tops and seed make the same pages, whether the tops were picked or typed.
 - A failed save, a kill, a power cut, or two runs at once, never leaves a sheet beside another run's
-  key. A run leaves other files alone.
+  key. A run leaves other files alone. After a save that stops partway, run it again: the folder may
+  hold some versions from each run.
