@@ -1,11 +1,6 @@
 # Notes
 
 ## Open questions
-- Does a clue "follow from the others" if only the ban on zero, negatives and fractions forces it?
-  Taken as yes, which is the stricter reading. So the smallest tops are refused: a top of 8 on four
-  rows would give away the whole pyramid by itself. It also rules out 10 on four rows and 20 on five.
-- Are the three versions one pyramid with different clues? Taken as no. They share the top and
-  have different bottom rows, so that one pupil's clues aren't a neighbor's answers.
 - Should a run clear out an earlier run's pages? Taken as no, so that it deletes nothing that it
   doesn't replace. But a teacher who prints the whole folder gets the old `adding-2.svg` too. And a
   save that fails or is killed can leave some versions new and others old, with different tops.
@@ -16,9 +11,10 @@
 ## Rules that must always hold
 1. Every brick is a positive whole number, and the sum of the two beneath it.
 2. The three versions have the same top number, the one that the teacher asked for, and three
-   different pyramids beneath it.
+   different pyramids beneath it, so that one pupil's clues aren't a neighbor's answers.
 3. The revealed bricks determine every other brick, so a pupil can't get a second right answer.
-4. No revealed brick follows from the others.
+4. No revealed brick follows from the others. A clue that's forced only because bricks are positive
+   whole numbers does follow from them. That rules out a top of 10 on four rows, and 20 on five.
 5. A sheet's label is honest. "Using an unknown" means that adding and subtracting get stuck,
    "Working backward" that they don't but adding alone does, and "Adding only" that adding will do.
 6. Every line of a key is true, and uses only what's revealed or already worked out.
