@@ -57,6 +57,16 @@ test "the tops and the seed that are printed on a sheet make its key again" with
   })
 }
 
+test "of three empty bricks, the one that leads to an equation is marked x" with scenarios {
+  with_tool(() => {
+    expect run_command("40 --rows 3 --seed 2").exit_code == 0
+    [drawn] = read_pyramids(saved("sheets/unknown.svg")) else panic("there's one top")
+    expect drawn.numbers[brick_at(0, 0)] == 7 and drawn.numbers[brick_at(0, 2)] == 9
+    expect drawn.letters.keys() == ["x"] and drawn.letters["x"] == brick_at(0, 1)
+    expect saved("sheets/unknown.svg").contains("Then use the brick marked x, and add up")
+  })
+}
+
 test "tops that don't fit go on further pages" with scenarios {
   with_tool(() => {
     expect run_command("41 42 43 44 45 --paper letter").exit_code == 0
