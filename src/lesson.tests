@@ -1,9 +1,9 @@
 // Marks the finished pages as a teacher would, from nothing but their SVG and the model.
 import ./layout { check_layout }
-import ./marking { follow_working }
+import ./marking { follow_advice, follow_working }
 import ./model { all_bricks, brick_at, is_basis, method_for, numbers_in }
 import ./pyramid { max_rows, min_rows }
-import ./reader { labels_in, read_pyramids, words_around_pyramids }
+import ./reader { Drawn, labels_in, read_pyramids, words_around_pyramids }
 
 table method_labeled(words: Str) -> Str? {
   "Adding only"      => "adding"
@@ -14,6 +14,25 @@ table method_labeled(words: Str) -> Str? {
 
 fn methods_named_on(file: File) -> List<Text> {
   labels_in(file.svg).filter_map(label => method_labeled(label.words).map(name => "{name}"))
+}
+
+// The sheet marks just the brick that its key calls x, if there is one. A pupil who follows the
+// advice from there comes to the key's equation, and to no other.
+fn check_advice(rows: Int, puzzle: Drawn, answer: Drawn) {
+  lines = answer.lines.map(line => line.words)
+  stuck_at = lines.find_where(line => line.starts_with("Stuck, so let ")) else {
+    expect puzzle.letters.is_empty()
+    return
+  }
+
+  letter = lines[stuck_at].trim_prefix("Stuck, so let ").trim_suffix(" = x.")
+  expect puzzle.letters.keys() == ["x"] and puzzle.letters["x"] == answer.letters[letter]
+
+  // The key names the two bricks beneath its equation, and has simplified it two lines later.
+  pair_at = lines.find_where(line => line.cut('=').0.has('+')) else panic("it has an equation")
+  left = answer.letters[lines[pair_at].cut(' ').0]
+  expect follow_advice(rows, puzzle.numbers, puzzle.letters["x"])
+    == [(brick_at(left.level + 1, left.place), copy lines[pair_at + 2])]
 }
 
 fn mark_pages(handouts: [Handout], request: Request) {
@@ -34,7 +53,8 @@ fn mark_pages(handouts: [Handout], request: Request) {
       expect clues == numbers_in(clues.keys(), bottom) and is_basis(rows, clues.keys())
       expect puzzles[at].shaded() == Set.of(clues.keys())
       expect answer.shaded() == Set.of(clues.keys())
-      expect puzzles[at].letters.is_empty() and puzzles[at].lines.is_empty()
+      expect puzzles[at].lines.is_empty()
+      check_advice(rows, puzzles[at], answer)
       expect follow_working(clues, answer.letters, answer.lines.map(line => line.words))
         == answer.numbers
 

@@ -1,5 +1,5 @@
-// Follows a key's printed working as a pupil would. It never sees the answers, so a line can only
-// pass if it comes from the clues and the lines above it.
+// Follows a key's printed working, or a sheet's advice, as a pupil would. It never sees the answers,
+// so a line can only pass if it comes from the clues and the lines above it.
 import ./model { all_bricks, brick_at }
 import ./pyramid { Brick, max_rows }
 
@@ -125,4 +125,33 @@ pub fn follow_working(
   }
 
   pupil.known
+}
+
+// Adds and subtracts until stuck, and then adds up from the marked brick. Returns every equation
+// that this leads to, and the brick that it's at.
+pub fn follow_advice(rows: Int, clues: Map<Brick, Int>, marked: Brick) -> List<(Brick, Text)> {
+  var known = copy clues
+  loop {
+    gaps = all_bricks(rows).filter(gap => not known.has(gap))
+    next = gaps.first_where(gap => not ways_to_find(gap, known).is_empty()) else break
+    number = ways_to_find(next, known).values()[0]
+    known[next] = number
+  }
+
+  expect not known.has(marked)
+  var amounts = Map.of_pairs(known.map((brick, units) => (brick, Amount { xs: 0, units })))
+  amounts[marked] = Amount { xs: 1, units: 0 }
+  var equations = List<(Brick, Text)>()
+  for brick in all_bricks(rows).filter(other => other.level > 0) {
+    left = amounts.get(brick_at(brick.level - 1, brick.place)) else continue
+    right = amounts.get(brick_at(brick.level - 1, brick.place + 1)) else continue
+    sum = left.plus(right)
+    if known.get(brick) is some(total) {
+      if sum.xs > 0 { equations.push((brick, "{sum.xs}x + {sum.units} = {total}")) }
+    } else {
+      amounts[brick] = sum
+    }
+  }
+
+  equations
 }
