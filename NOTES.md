@@ -4,9 +4,6 @@
 - Should a run clear out an earlier run's pages? Taken as no, so that it deletes nothing that it
   doesn't replace. But a teacher who prints the whole folder gets the old `adding-2.svg` too. And a
   save that fails or is killed can leave some versions new and others old, with different tops.
-- Should the sheet say which brick to call x? Taken as no, since choosing is part of the exercise.
-  But its advice to "add up to an equation" works only for some: on three rows, for one empty brick
-  of the three. A pupil who picks another has to subtract terms, and the key won't match their work.
 
 ## Rules that must always hold
 1. Every brick is a positive whole number, and the sum of the two beneath it.
@@ -21,6 +18,8 @@
 7. A pupil's sheet shows the clues and none of the answers, and its key is for the same pyramids.
 8. A top is refused only if it has no fair puzzles, whatever the seed.
 9. The same rows, tops and seed give the same puzzles, whether the tops were picked or typed.
+10. A pupil who adds and subtracts until stuck, and then adds up from the brick marked x, always
+    reaches the equation in the key.
 
 ## Other rules
 - The limits of 8 rows and a top of 1,000,000 are what stays legible on a page.
@@ -28,6 +27,8 @@
 - Where fair puzzles are too rare for the search to find one, it uses a fixed pattern of gaps.
 - One unknown is always enough, and the key never subtracts a term that has x in it. Clues that
   would need more aren't used.
+- The x is small, and in the top left corner of an unshaded brick, so there's still room for the
+  number. Only the pupil's "Using an unknown" sheet has it.
 - The search picks the best of 20 fair puzzles. It prefers, in this order: a bottom row that's new
   to the run, a backward puzzle that's at least half subtraction, a new pattern of gaps, and few
   repeated numbers. Three rows have only one pattern that needs an unknown, the corners.

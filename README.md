@@ -7,7 +7,7 @@ printable SVG sheets that share the same top numbers, for a mixed-ability class:
 |-|-|-|
 | `adding.svg` | the bottom row | adds |
 | `backward.svg` | the top, and bricks below it | subtracts and adds |
-| `unknown.svg` | the top, and bricks that lead to a dead end | calls a brick x, and solves ax + b = c |
+| `unknown.svg` | the top, and bricks that lead to a dead end | adds up from the brick marked x, and solves ax + b = c |
 
 Each has a worked key, such as `unknown-key.svg`. To print a page, open it in a browser.
 
@@ -72,6 +72,8 @@ finishes without a panic.
 **Only tested**
 - The pages show those puzzles in order, with the right label and advice, the clues shaded, and no
   answers on a pupil's sheet. The tests read the SVG back, and mark it against a separate model.
+- On a "Using an unknown" sheet, each pyramid has one brick marked x, which is its key's x. A pupil
+  who follows the advice from there comes to the key's equation, and to no other.
 - The key prints the solution faithfully. The tests follow each printed line from the clues alone.
 - Numbers fit their bricks, and no text runs into other text or off the paper. This goes by Arial's
   widths, and not by a real browser.

@@ -85,3 +85,9 @@ pub fn Wall.write(self, brick: Brick, number: Int, style: Style) -> Html {
   baseline = area.y + area.height / 2 + style.size * 3 / 8
   text(area.x + area.width / 2, baseline, "{number}", Style { ..style, anchor: :middle })
 }
+
+// Labels a brick at its top left, clear of its number.
+pub fn Wall.write_in_corner(self, brick: Brick, label: Str, style: Style) -> Html {
+  area = @area_of(brick)
+  text(area.x + 8, area.y + style.size + 2, label, style)
+}

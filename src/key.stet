@@ -45,8 +45,7 @@ fn draw_puzzle(page: Page, cell: Area, puzzle: Puzzle) -> Html {
 
   letter_size = max(wall.brick_height / 4, min_letter_size)
   for brick, letter in worked.letters {
-    area = wall.area_of(brick)
-    parts.push(text(area.x + 8, area.y + letter_size + 2, letter, Style { size: letter_size }))
+    parts.push(wall.write_in_corner(brick, letter, Style { size: letter_size }))
   }
 
   parts.push(draw_lines(cell.below(wall.bottom() + 30), worked.lines, colors.color))

@@ -103,9 +103,26 @@ test "the longest numbers fit their bricks, on every grid of every height and pa
       for method in Method.all {
         page = Page { paper, rows, grid, method, number: 1, seed: 0 }
         puzzle = versions.by(method)
-        check_layout(sheet.draw(page, List.filled(grid.size(), puzzle.clues)), paper)
+        check_layout(sheet.draw(page, List.filled(grid.size(), puzzle.question())), paper)
         check_layout(key.draw(page, List.filled(grid.size(), puzzle)), paper)
       }
+    }
+  }
+}
+
+test "the mark leaves room for the pupil's number, written as large as the clues" {
+  rows: Rows = each(min_rows..=max_rows)
+  top: Top = each(roomy_top(rows), 999, 9_999, max_top)
+  var search = Maker.new(rows, seed: 1)
+  var question = search.versions(top).unknown.question()
+
+  // No answer is longer than the top.
+  question.clues[question.unknown else panic("it has a mark")] = top
+  fullest = Grid.fullest(rows, top)
+  for paper in Paper.all {
+    for grid in Set.of(List.filled_by(fullest.size(), fewer => fullest.for_only(fewer + 1))) {
+      page = Page { paper, rows, grid, method: :unknown, number: 1, seed: 0 }
+      check_layout(sheet.draw(page, [question]), paper)
     }
   }
 }

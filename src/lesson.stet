@@ -59,7 +59,7 @@ pub fn prepare(request: Request) -> Lesson {
       handouts.push(Handout {
         sheet: File {
           name: "{method.name}{suffix}",
-          svg: sheet.draw(page, puzzles.map(puzzle => puzzle.clues)),
+          svg: sheet.draw(page, puzzles.map(puzzle => puzzle.question())),
         },
         key: File { name: "{method.name}-key{suffix}", svg: key.draw(page, puzzles) },
       })

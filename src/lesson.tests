@@ -84,7 +84,7 @@ test "so do those that run to several pages" {
 table label_and_advice(method: Method) -> (Str, Str) {
   :adding   => ("Adding only", "Start at the bottom, and add your way up to the top.")
   :backward => ("Working backward", "If you know a brick and one beneath it, subtract to find the other.")
-  :unknown  => ("Using an unknown", "Add and subtract until you get stuck. Then call an empty brick x, and add up to an equation.")
+  :unknown  => ("Using an unknown", "Add and subtract until you get stuck. Then use the brick marked x, and add up to an equation.")
 }
 
 test "each page has its own version's label and advice, and says nothing else" {

@@ -1,5 +1,5 @@
-// Follows a key's printed working, or a sheet's advice, as a pupil would. It never sees the answers,
-// so a line can only pass if it comes from the clues and the lines above it.
+// Follows a key's printed working, or a sheet's advice, as a pupil would. It never sees the
+// answers, so a line can only pass if it comes from the clues and the lines above it.
 import ./model { all_bricks, brick_at }
 import ./pyramid { Brick, max_rows }
 

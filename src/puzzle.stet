@@ -39,6 +39,13 @@ pub type Puzzle {
   // It's labeled as needing an unknown only when adding and subtracting get stuck.
   claim if @solution.method() is :unknown { gets_stuck(@pyramid.rows, @clues) }
 
+// All that a pupil is given: the clues and, if they'll get stuck, the brick that the key calls x.
+pub data Question { clues: Numbers, unknown: Brick? }
+
+pub fn Puzzle.question(self) -> Question {
+  Question { clues: @clues, unknown: @solution.algebra?.unknown }
+}
+
 // Reveals the picked bricks. Returns none if they don't lead to a solution, or if one of them
 // follows from the others.
 pub fn Puzzle.new(pyramid: Pyramid, picked: [Clue]) -> Puzzle? {

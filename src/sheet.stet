@@ -1,8 +1,8 @@
-// Draws the pupil's sheet. It's given only the clues, so it has no answers to give away.
+// Draws the pupil's sheet. It's given only the questions, so it has no answers to give away.
 import markup
 import ./drawing { Area, Style, Wall, faint, gray, rule, text }
 import ./page { Page, theme }
-import ./pyramid { Numbers }
+import ./puzzle { Question }
 import ./solver { Method, is_honest }
 
 const line_spacing = 90
@@ -10,14 +10,14 @@ const line_spacing = 90
 table advice(method: Method) -> Str {
   :adding   => "Start at the bottom, and add your way up to the top."
   :backward => "If you know a brick and one beneath it, subtract to find the other."
-  :unknown  => "Add and subtract until you get stuck. Then call an empty brick x, and add up to an equation."
+  :unknown  => "Add and subtract until you get stuck. Then use the brick marked x, and add up to an equation."
 }
 
-pub fn draw(page: Page, puzzles: [Numbers]) -> Text {
+pub fn draw(page: Page, questions: [Question]) -> Text {
   // The page's label is honest about every pyramid on it.
-  proved require every clues in puzzles { is_honest(page.method, page.rows, clues) }
+  proved require every question in questions { is_honest(page.method, page.rows, question.clues) }
 
-  cells = List.filled_by(puzzles.size, at => draw_puzzle(page, page.cell(at), puzzles[at]))
+  cells = List.filled_by(questions.size, at => draw_puzzle(page, page.cell(at), questions[at]))
   page.finish("Number pyramids", draw_heading(page), cells)
 }
 
@@ -33,12 +33,19 @@ fn draw_heading(page: Page) -> Html {
 }
 
 // A pyramid, above lines for the pupil's working.
-fn draw_puzzle(page: Page, cell: Area, clues: Numbers) -> Html {
+fn draw_puzzle(page: Page, cell: Area, question: Question) -> Html {
+  Question { clues, unknown } = question
+  colors = theme(page.method)
   wall = Wall.within(Area { ..cell, height: cell.height * 3 / 5 }, page.rows)
   largest = clues.values().max() else panic("a puzzle has clues")
   style = Style { size: wall.number_size(largest), weight: :bold }
-  var parts: List<Html> = [wall.draw(clues.keys(), theme(page.method).tint)]
+  var parts: List<Html> = [wall.draw(clues.keys(), colors.tint)]
   for brick, number in clues { parts.push(wall.write(brick, number, style)) }
+  if unknown is some(brick) {
+    mark = Style { size: wall.brick_height / 3, color: colors.color, weight: :bold }
+    parts.push(wall.write_in_corner(brick, "x", mark))
+  }
+
   for y in wall.bottom() + line_spacing + 20..=cell.bottom() by line_spacing {
     parts.push(rule(cell.x, y, cell.width, faint, 2))
   }

@@ -1,15 +1,18 @@
 import ./model { all_bricks, brick_at, numbers_in }
 import ./page { Grid }
+import ./pyramid { Brick }
 import ./reader { labels_in, read_pyramids }
 
 fn page_for(method: Method, number: Int) -> Page {
   Page { paper: :a4, rows: 3, grid: Grid { across: 1, down: 2 }, method, number, seed: 7 }
 }
 
+fn unmarked(clues: Map<Brick, Int>) -> Question { Question { clues, unknown: none } }
+
 test "each clue is drawn in its own brick, and the other bricks are empty" {
   corners = numbers_in([brick_at(0, 0), brick_at(0, 2), brick_at(2, 0)], [3, 5, 4])
   edge = numbers_in([brick_at(0, 0), brick_at(1, 0), brick_at(2, 0)], [9, 1, 6])
-  drawn = read_pyramids(draw(page_for(:backward, 1), [corners, edge]))
+  drawn = read_pyramids(draw(page_for(:backward, 1), [unmarked(corners), unmarked(edge)]))
   expect drawn.map(pyramid => pyramid.numbers) == [corners, edge]
   for pyramid in drawn {
     expect Set.of(pyramid.frames.keys()) == Set.of(all_bricks(3))
@@ -19,6 +22,6 @@ test "each clue is drawn in its own brick, and the other bricks are empty" {
 
 test "a later page has its label and seed, and goes on numbering the pyramids" {
   clues = numbers_in(all_bricks(3)[..3], [3, 5, 4])
-  words = labels_in(draw(page_for(:adding, 2), [clues])).map(label => label.words)
+  words = labels_in(draw(page_for(:adding, 2), [unmarked(clues)])).map(label => label.words)
   expect words.has("Adding only") and words.has("3)") and words.has("Seed 7 · page 2")
 }
