@@ -110,7 +110,7 @@ test "the longest numbers fit their bricks, on every grid of every height and pa
   }
 }
 
-test "the mark leaves room for the pupil's number, written as large as the clues" {
+test "the mark is as large as the advice, and leaves room for a number as large as the clues" {
   rows: Rows = each(min_rows..=max_rows)
   top: Top = each(roomy_top(rows), 999, 9_999, max_top)
   var search = Maker.new(rows, seed: 1)
@@ -122,7 +122,10 @@ test "the mark leaves room for the pupil's number, written as large as the clues
   for paper in Paper.all {
     for grid in Set.of(List.filled_by(fullest.size(), fewer => fullest.for_only(fewer + 1))) {
       page = Page { paper, rows, grid, method: :unknown, number: 1, seed: 0 }
-      check_layout(sheet.draw(page, [question]), paper)
+      svg = sheet.draw(page, [question])
+      check_layout(svg, paper)
+      [advice, mark] = labels_in(svg).filter(label => label.words.has('x')) else panic("two x's")
+      expect mark.words == "x" and mark.size >= advice.size
     }
   }
 }

@@ -6,6 +6,7 @@ import ./puzzle { Question }
 import ./solver { Method, is_honest }
 
 const line_spacing = 90
+const min_mark_size = 44
 
 table advice(method: Method) -> Str {
   :adding   => "Start at the bottom, and add your way up to the top."
@@ -42,7 +43,12 @@ fn draw_puzzle(page: Page, cell: Area, question: Question) -> Html {
   var parts: List<Html> = [wall.draw(clues.keys(), colors.tint)]
   for brick, number in clues { parts.push(wall.write(brick, number, style)) }
   if unknown is some(brick) {
-    mark = Style { size: wall.brick_height / 3, color: colors.color, weight: :bold }
+    mark = Style {
+      size: max(wall.brick_height / 3, min_mark_size),
+      color: colors.color,
+      weight: :bold,
+    }
+
     parts.push(wall.write_in_corner(brick, "x", mark))
   }
 
