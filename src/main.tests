@@ -148,15 +148,18 @@ test "nor does a run that's killed or loses power partway" with scenarios {
   })
 }
 
-test "a shorter run replaces its own pages, and leaves other files alone" with scenarios {
+test "a shorter run clears out the old pages, counts them, and leaves other files alone"
+    with scenarios {
   with_tool(() => {
-    expect run_command("41 42 43 44 45 --seed 1").exit_code == 0
+    expect run_command("50 60 70 80 90 --seed 1").exit_code == 0
     write_file("sheets/class-list.txt", "Ann")
-    expect run_command("60 --seed 2").exit_code == 0
-    expect tops_on("sheets/unknown.svg", 4) == [60]
-    expect tops_on("sheets/unknown-key.svg", 4) == [60]
-    expect tops_on("sheets/unknown-2.svg", 4) == [45]
-    expect tops_on("sheets/unknown-key-2.svg", 4) == [45]
+    result = run_command("100 --seed 2")
+    expect tops_on("sheets/unknown.svg", 4) == [100]
+    expect tops_on("sheets/unknown-key.svg", 4) == [100]
+    expect read_file("sheets/unknown-2.svg") is none
+    expect read_file("sheets/unknown-key-2.svg") is none
+    expect result.exit_code == 0
+    expect result.stdout.ends_with("sheets/unknown-key.svg\nOld pages removed: 6\n")
     expect saved("sheets/class-list.txt") == "Ann"
   })
 }
