@@ -1,6 +1,6 @@
 // These tests run the real main on a simulated machine.
 import server/scenarios { CommandResult, check_concurrent, read_file, run_command, set_disk_fault }
-import server/scenarios { power_loss, write_file }
+import server/scenarios { main_host, power_loss, write_file }
 import ./model { brick_at }
 import ./reader { read_pyramids }
 
@@ -112,39 +112,49 @@ test "two runs into one folder act as if one ran after the other" with scenarios
   with_tool(() => check_concurrent("20 --rows 3 --seed 1", "30 --rows 3 --seed 2"))
 }
 
-test "a disk that fails partway never leaves a sheet beside another run's key" with scenarios {
-  operations = each(0..40)
+test "so do two runs of different lengths" with scenarios {
+  with_tool(() => check_concurrent("1000 1000 1000 --seed 1", "30 --rows 3 --seed 2"))
+}
+
+// The files in sheets/ and below it, apart from the hidden drafts that a killed save leaves.
+fn sheets_folder() -> Map<Text, Text> {
+  paths = main_host().edit_disk(disk => disk.files.keys())
+  shown = paths.filter(path => path.starts_with("sheets/") and not path.starts_with("sheets/."))
+  Map.of(shown, path => (copy path, saved(path)))
+}
+
+// Seed 1 makes two pages of each version and seed 2 makes one, and then this stops seed 2 somehow.
+fn check_stopped_run(run: fn(Str) -> CommandResult) {
   with_tool(() => {
-    expect run_command("20 --rows 3 --seed 1").exit_code == 0
+    write_file("sheets/adding-3.svg", "<svg/>")
+    expect run_command("1000 1000 1000 --seed 1").exit_code == 0
+    result = run("30 --rows 3 --seed 2")
+    var files = sheets_folder()
+    expect files.swap_remove("sheets/adding-3.svg") == "<svg/>"
+    pages = files.values()
+    expect pages.all(svg => svg.ends_with("</svg>\n"))
+    new_count = pages.count(svg => svg.contains("Seed 2"))
+    expect new_count == 0 or new_count == pages.size
+    if result.exit_code == 0 { expect new_count == 6 }
+  })
+}
+
+test "a disk that fails partway never leaves pages of two runs" with scenarios {
+  operations = each(0..60)
+  check_stopped_run(arguments => {
     set_disk_fault(:error_after(operations), optional: true)
-    result = run_command("30 --rows 3 --seed 2")
+    result = run_command(arguments)
     set_disk_fault(:ok)
-    for version in ["adding", "backward", "unknown"] {
-      has_new_sheet = saved("sheets/{version}.svg").contains("Seed 2")
-      key = read_file("sheets/{version}-key.svg")
-      if key is some(svg) { expect svg.contains("Seed 2") == has_new_sheet }
-      if result.exit_code != 3 {
-        expect result.exit_code == 0 and has_new_sheet and key is not none
-      }
-    }
+    expect result.exit_code is 0 | 3
+    result
   })
 }
 
 test "nor does a run that's killed or loses power partway" with scenarios {
-  with_tool(() => {
-    expect run_command("20 --rows 3 --seed 1").exit_code == 0
-    result = simulate(() => run_command("30 --rows 3 --seed 2"))
+  check_stopped_run(arguments => {
+    result = simulate(() => run_command(arguments))
     power_loss()
-    for version in ["adding", "backward", "unknown"] {
-      sheet = saved("sheets/{version}.svg")
-      key = read_file("sheets/{version}-key.svg")
-      expect sheet.ends_with("</svg>\n")
-      if key is some(svg) {
-        expect svg.ends_with("</svg>\n") and svg.contains("Seed 2") == sheet.contains("Seed 2")
-      }
-
-      if result.exit_code == 0 { expect sheet.contains("Seed 2") and key is not none }
-    }
+    result
   })
 }
 
@@ -161,5 +171,78 @@ test "a shorter run clears out the old pages, counts them, and leaves other file
     expect result.exit_code == 0
     expect result.stdout.ends_with("sheets/unknown-key.svg\nOld pages removed: 6\n")
     expect saved("sheets/class-list.txt") == "Ann"
+  })
+}
+
+// Few enough that runs and the teacher often want the same name.
+const contested_names: List<Text> = [
+  "adding.svg",
+  "adding-key.svg",
+  "adding-1.svg",
+  "adding-2.svg",
+  "adding-02.svg",
+  "adding-key-2.svg",
+  "adding-2026.svg",
+  "backward-2.svg",
+  "unknown-key-3.svg",
+  "old/adding-2.svg",
+]
+
+type NameAt = Int where 0 <= it < contested_names.size
+type PageCount = Int where 1 <= it <= 3
+
+type Action =
+  | make(pages: PageCount, paper: Paper, seed: Int)
+  | ask_too_small
+  | give_bad_option
+  | draw_own(NameAt)
+  | copy_file(from: NameAt, to: NameAt)
+
+type Actions = List<Action> where it.size <= 8
+
+// What the folder should hold, and the name under which the program wrote each of its pages.
+type FolderModel { files: Map<Text, Text> = Map(), given_names: Map<Text, Text> = Map() }
+
+fn FolderModel.write(edit self, path: Str, contents: Str) {
+  write_file(path, contents)
+  @files[path] = contents
+}
+
+fn FolderModel.make(edit self, pages: PageCount, paper: Paper, seed: Int) {
+  result = run_command("{"1000 1000 ".repeat(pages)}--paper {paper.name} --seed {seed}")
+  lines = result.stdout.lines()
+  expect result.exit_code == 0
+  paths = lines[2..2 + 6 * pages].map(line => "{line}")
+  old_pages = @files.keys().filter(path => @given_names.get(@files[path]) == path)
+  count = old_pages.count(path => not paths.has(path))
+  expect lines[2 + 6 * pages..].join("|")
+    == if count == 0 { "" } else { "Old pages removed: {count}" }
+  @files.retain((path, _) => not old_pages.has(path))
+  for path in paths {
+    expect saved(path).contains(">Seed {seed} · page ")
+    @files[path] = saved(path)
+    @given_names[saved(path)] = path
+  }
+}
+
+test "whatever came before, the folder has the last run's pages and the teacher's files" (
+  actions: Actions,
+) with scenarios {
+  with_tool(() => {
+    var model = FolderModel {}
+    model.make(2, :a4, seed: 1)
+    for action in actions + [Action.make(1, :a4, 2)] {
+      match action {
+        :make(pages, paper, seed) => model.make(pages, paper, seed)
+        :ask_too_small => expect run_command("100 10").exit_code == 1
+        :give_bad_option => expect run_command("100 --rows 9").exit_code == 2
+        :draw_own(at) => model.write("sheets/{contested_names[at]}", "<svg>My own</svg>\n")
+        :copy_file(from, to) => if read_file("sheets/{contested_names[from]}") is some(contents) {
+          model.write("sheets/{contested_names[to]}", contents)
+        }
+      }
+
+      expect sheets_folder() == model.files
+    }
   })
 }
