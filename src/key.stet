@@ -2,6 +2,7 @@
 import markup
 import ./drawing { Area, Style, Wall, gray, ink, text }
 import ./page { Page, theme }
+import ./page_file { Kind }
 import ./puzzle { Puzzle }
 import ./working { Line, Working }
 
@@ -19,7 +20,7 @@ pub fn draw(page: Page, puzzles: [Puzzle]) -> Text {
   }
 
   cells = List.filled_by(puzzles.size, at => draw_puzzle(page, page.cell(at), puzzles[at]))
-  page.finish("Number pyramids · worked key", draw_heading(page), cells)
+  page.finish(Kind.key.title, draw_heading(page), cells)
 }
 
 fn draw_heading(page: Page) -> Html {

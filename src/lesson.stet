@@ -2,6 +2,7 @@
 import ./key
 import ./maker { Maker, Top, is_version, roomy_top, smallest_top }
 import ./page { Grid, Page, Paper }
+import ./page_file { PageFile }
 import ./pyramid { Rows }
 import ./sheet
 import ./solver { Method }
@@ -55,13 +56,15 @@ pub fn prepare(request: Request) -> Lesson {
         puzzle.pyramid.rows == rows and puzzle.solution.method() == method
       }
 
-      suffix = if number == 1 { ".svg" } else { "-{number}.svg" }
       handouts.push(Handout {
         sheet: File {
-          name: "{method.name}{suffix}",
+          name: PageFile { method, kind: :sheet, number }.name(),
           svg: sheet.draw(page, puzzles.map(puzzle => puzzle.question())),
         },
-        key: File { name: "{method.name}-key{suffix}", svg: key.draw(page, puzzles) },
+        key: File {
+          name: PageFile { method, kind: :key, number }.name(),
+          svg: key.draw(page, puzzles),
+        },
       })
     }
   }

@@ -2,6 +2,7 @@
 import markup
 import ./drawing { Area, Style, Wall, faint, gray, rule, text }
 import ./page { Page, theme }
+import ./page_file { Kind }
 import ./puzzle { Question }
 import ./solver { Method, is_honest }
 
@@ -19,7 +20,7 @@ pub fn draw(page: Page, questions: [Question]) -> Text {
   proved require every question in questions { is_honest(page.method, page.rows, question.clues) }
 
   cells = List.filled_by(questions.size, at => draw_puzzle(page, page.cell(at), questions[at]))
-  page.finish("Number pyramids", draw_heading(page), cells)
+  page.finish(Kind.sheet.title, draw_heading(page), cells)
 }
 
 fn draw_heading(page: Page) -> Html {
