@@ -1,9 +1,13 @@
 # Notes
 
 ## Open questions
-- Should a run clear out an earlier run's pages? Taken as no, so that it deletes nothing that it
-  doesn't replace. But a teacher who prints the whole folder gets the old `adding-2.svg` too. And a
-  save that fails or is killed can leave some versions new and others old, with different tops.
+- Is a page that a teacher has edited still "a file that this program wrote"? Taken as no, so one
+  that's been drawn on, or saved from a drawing program, stays. But one whose words or numbers were
+  only retyped in a text editor looks just like a page, and is removed unless it's renamed. Telling
+  those apart would take a checksum in every page, which would change the keys.
+- Does a disk error make a file one that "can't be read"? Taken as no, since it may be an old page.
+  The file stays, but the run exits with 3 and saves nothing. It goes on past a file that it has no
+  permission to read.
 
 ## Rules that must always hold
 1. Every brick is a positive whole number, and the sum of the two beneath it.
@@ -20,10 +24,12 @@
 9. The same rows, tops and seed give the same puzzles, whether the tops were picked or typed.
 10. A pupil who adds and subtracts until stuck, and then adds up from the brick marked x, always
     reaches the equation in the key.
+11. The folder never holds pages of two runs, even after a save that fails or is killed.
+12. A run never removes or changes a teacher's own file, unless it needs that file's name.
 
 ## Other rules
 - The limits of 8 rows and a top of 1,000,000 are what stays legible on a page.
-- If any top is refused, nothing is saved.
+- A run that's refused, for any of its tops or for a bad option, saves and removes nothing.
 - Where fair puzzles are too rare for the search to find one, it uses a fixed pattern of gaps.
 - One unknown is always enough, and the key never subtracts a term that has x in it. Clues that
   would need more aren't used.
@@ -34,4 +40,7 @@
   repeated numbers. Three rows have only one pattern that needs an unknown, the corners.
 - With no tops given, it picks different ones, in rising order, from the roomy top to three times
   that.
-- A run replaces pages of the same names without asking, and leaves other files alone.
+- An old page is known by its title and footer, which give the name that it was saved under. That
+  goes for pages from earlier releases too. A link is never a page, wherever it leads.
+- If an old page can't be removed, the run exits with 3 and saves nothing. Other old pages may be
+  gone by then.

@@ -24,6 +24,11 @@ Pyramids have 3 to 8 rows, and 4 by default. Those that don't fit go on to `addi
 on. Every page shows its seed, and the same command with that `--seed` makes the same pages again.
 If it picked the tops, you can leave them out again or type them all in, in order.
 
+Before it saves, a run removes the pages that earlier runs left in its folder. If it doesn't use all
+their names again, its last line counts the rest, as in `Old pages removed: 6`. To keep a page,
+rename it or move it to a subfolder. Your own files stay, and so does any that can't be read, unless
+a new page needs the name.
+
 A top can be up to 1,000,000. One below the smallest in this table is refused, since it leaves no
 room for a fair puzzle. Just above it, puzzles have many 1s and look alike. A roomy top has plenty.
 
@@ -32,7 +37,8 @@ room for a fair puzzle. Just above it, puzzles have many 1s and look alike. A ro
 | Smallest top | 6 | 11 | 24 | 42 | 89 | 163 |
 | Roomy top | 16 | 32 | 64 | 128 | 256 | 512 |
 
-It exits with 1 for a top that's too small, 2 for a bad option, and 3 if it can't save.
+It exits with 1 for a top that's too small, 2 for a bad option, and 3 if it can't remove an old
+page or save a new one.
 
 ## How it works
 
@@ -82,6 +88,6 @@ finishes without a panic.
 - No top below the smallest has three fair puzzles. `stet run slow/smallest_tops.stet` tries every
   pattern of clues that shows the top.
 - The same tops and seed make the same pages, whether the tops were picked or typed.
-- A failed save, a kill, a power cut, or two runs at once, never leaves a sheet beside another run's
-  key. A run leaves other files alone. After a save that stops partway, run it again: the folder may
-  hold some versions from each run.
+- A failed save, a kill, a power cut, or two runs at once, never leaves pages of two runs. After a
+  save that stops partway, run it again: the folder may hold only part of a lesson.
+- Old pages are told from a teacher's own files, all of them are removed, and the count is right.

@@ -2,10 +2,11 @@
 import cli
 import io
 import system
-import ./lesson { Handout, Request }
+import ./lesson { Request }
 import ./maker { Top, TopTooSmall, roomy_top }
 import ./page { Paper }
 import ./pyramid { Rows }
+import ./saving
 
 // Makes three sheets of number pyramids: adding only, working backward and using an unknown. Each
 // has a worked key, and one pyramid for each TOP. With no TOP, it picks enough to fill a page.
@@ -24,18 +25,6 @@ Options is cli.Cli {
 // A fresh seed is short, so that it's easy to copy from a printed page.
 const fresh_seeds = 1_000_000
 
-// Replaces the pages of an earlier run. Each old key is removed first, so that a run that stops
-// partway never leaves a sheet beside the wrong answers.
-fn save(folder: Path, handouts: [Handout]) {
-  io.make_folders(folder)
-  _lock = io.lock("{folder}/")
-  for handout in handouts {
-    io.remove("{folder}/{handout.key.name}")
-    io.save("{folder}/{handout.sheet.name}", handout.sheet.svg)
-    io.save("{folder}/{handout.key.name}", handout.key.svg)
-  }
-}
-
 fn report_too_small(problem: TopTooSmall) -> u8 {
   TopTooSmall { top, rows } = problem
   advice = "try a top of {roomy_top(rows)} or more"
@@ -50,7 +39,9 @@ fn main() -> u8 {
   prepared = lesson.prepare(request) catch problem { return report_too_small(problem) }
 
   folder: Path = if options.out is some(named) { named.path() } else { "sheets" }
-  save(folder, prepared.handouts) catch e { return io.report(3, "pyramids: {e}") }
+  removed = saving.replace_pages(folder, prepared.handouts) catch e {
+    return io.report(3, "pyramids: {e}")
+  }
 
   Console.print("Tops: {prepared.tops.map(top => "{top}").join(" ")}")
   Console.print("Seed: {seed}")
@@ -59,5 +50,6 @@ fn main() -> u8 {
     Console.print("{folder}/{handout.key.name}")
   }
 
+  if removed > 0 { Console.print("Old pages removed: {removed}") }
   0
 }

@@ -1,0 +1,58 @@
+// Replaces the pages in a folder, which may hold a teacher's own files too.
+import io
+import ./lesson { Handout }
+import ./page_file { PageFile }
+
+// The fullest page is about 20 KB, so a file that's larger than this needn't be read.
+const max_page_bytes = 1_000_000
+
+// Returns how many old pages it removed, apart from those whose names it used again.
+pub fn replace_pages(folder: Path, handouts: [Handout]) -> Int {
+  // So a run that stops partway never leaves pages of two runs.
+  claim before io.save(_, _, _) { clear_out(folder) returned _ }
+
+  io.make_folders(folder)
+  _lock = io.lock("{folder}/")
+  var removed = clear_out(folder)
+  for handout in handouts {
+    // What's left under the key's name goes first, in case it's an old key that couldn't be read.
+    io.remove("{folder}/{handout.key.name}")
+    io.save("{folder}/{handout.sheet.name}", handout.sheet.svg)
+    io.save("{folder}/{handout.key.name}", handout.key.svg)
+    _ = removed.swap_remove(handout.sheet.name)
+    _ = removed.swap_remove(handout.key.name)
+  }
+
+  removed.size
+}
+
+// Removes every page that an earlier run left, and returns their names.
+fn clear_out(folder: Path) -> Set<Text> {
+  claim before io.remove(path, _) { is_old_page(path) returned true }
+  claim if succeeds { io.remove never failed }
+
+  var removed = Set<Text>()
+  for name in io.list_names(folder) {
+    file = PageFile.named(name) else continue
+    path: Path = "{folder}/{name}"
+    if not is_old_page(path, file) { continue }
+    io.remove(path, durable: false)
+    removed.add(name)
+  }
+
+  io.sync(folder)  // Otherwise a power cut could bring old pages back, beside the new.
+  removed
+}
+
+// A link isn't a page, wherever it leads. If the disk fails, so does this, since the file may be
+// one.
+fn is_old_page(path: Path, file: PageFile) -> Bool {
+  svg = {
+    if io.stat_no_follow(path)?.kind != :file { return false }
+    io.read_text(path, max_bytes: max_page_bytes)
+  } catch io.Error { reason: :denied | :missing | :too_large | :not_utf8, .. } {
+    return false
+  }
+
+  file.is_drawn_in(svg)
+}
