@@ -246,3 +246,40 @@ test "whatever came before, the folder has the last run's pages and the teacher'
     }
   })
 }
+
+// What a run prints when it saves this many pages of each version.
+fn listing(tops: Str, seed: Int, folder: Str, pages: Int) -> Text {
+  var printed = "Tops: {tops}\nSeed: {seed}\n"
+  for version in ["adding", "backward", "unknown"] {
+    for suffix in ["", "-2", "-3"][..pages] {
+      printed.add("{folder}/{version}{suffix}.svg\n{folder}/{version}-key{suffix}.svg\n")
+    }
+  }
+
+  printed
+}
+
+test "a run counts only the old pages of its own folder whose names it doesn't use" with scenarios {
+  drawing =
+    `<svg xmlns="http://www.w3.org/2000/svg"><text x="10" y="20">My own adding sheet</text></svg>`
+  own_files = [
+    "week/adding-4.svg", "week/unknown-key-2026.svg", "week/notes.txt", "week/old/adding-2.svg",
+  ]
+  with_tool(() => {
+    expect run_command("50 60 70 80 90 --seed 1")
+      == CommandResult { stdout: listing("50 60 70 80 90", 1, "sheets", 2) }
+    expect run_command("100 10 --seed 2").exit_code == 1
+    expect run_command("100 --seed 2")
+      == CommandResult { stdout: listing("100", 2, "sheets", 1) + "Old pages removed: 6\n" }
+    expect run_command("40 --rows 3 --seed 2")
+      == CommandResult { stdout: listing("40", 2, "sheets", 1) }
+
+    for path in own_files { write_file(path, drawing) }
+    expect run_command("600 700 800 --rows 8 --seed 3 -o week")
+      == CommandResult { stdout: listing("600 700 800", 3, "week", 3) }
+    expect run_command("100 --seed 4") == CommandResult { stdout: listing("100", 4, "sheets", 1) }
+    expect run_command("100 --paper letter --seed 4 -o week")
+      == CommandResult { stdout: listing("100", 4, "week", 1) + "Old pages removed: 12\n" }
+    for path in own_files { expect saved(path) == drawing }
+  })
+}

@@ -24,3 +24,11 @@ code=0
 [ "$code" = 1 ]
 grep -q 'try a top of 512 or more' message
 [ ! -e refused ]
+
+# A short run after a long one of the fullest pages, beside a pipe and a name that isn't UTF-8.
+"$PROGRAM" --rows 8 --out week $(seq 999901 1000000) > printed
+mkfifo week/adding-101.svg
+touch "week/$(printf 'caf\351').svg"
+"$PROGRAM" --out week 100 > printed
+[ "$(tail -n 1 printed)" = 'Old pages removed: 594' ]
+[ "$(ls week | wc -l)" -eq 8 ]
