@@ -67,6 +67,9 @@ finishes without a panic.
 - The solution uses only what's revealed or already worked out. Each step fills an empty brick from
   two known ones that touch it, each term is built from the two bricks beneath it, and x comes from
   an equation at a known brick. Every brick that isn't a clue is found in one of those ways.
+- Every puzzle for "Using an unknown" has a brick to mark, and no other does. It's the solution's x.
+  A pupil who adds and subtracts until stuck, in any order, finds it still empty, and has every
+  number that's needed to add up from it to the solution's equation.
 - The tops that it picks are different, rising, and from the roomy top to three times that.
 - A top is refused as too small if it's below the smallest top, and never otherwise.
 
@@ -78,8 +81,8 @@ finishes without a panic.
 **Only tested**
 - The pages show those puzzles in order, with the right label and advice, the clues shaded, and no
   answers on a pupil's sheet. The tests read the SVG back, and mark it against a separate model.
-- On a "Using an unknown" sheet, each pyramid has one brick marked x, which is its key's x. A pupil
-  who follows the advice from there comes to the key's equation, and to no other.
+- The x is drawn in the brick that the printed key calls x, with room left for the number. A pupil
+  who follows the advice from there comes to the printed equation, and to no other.
 - The key prints the solution faithfully. The tests follow each printed line from the clues alone.
 - Numbers fit their bricks, and no text runs into other text or off the paper. This goes by Arial's
   widths, and not by a real browser.

@@ -79,6 +79,15 @@ pub spec fn can_add_all(sums: [Sum], rows: Rows, written: Written, unknown: Bric
     and can_add(last, rows, written, unknown, earlier)
 }
 
+// It makes no difference in what order the numbers were written.
+pub proof fn adds_alike(sums: [Sum], rows: Rows, one: Written, other: Written, unknown: Brick) {
+  require every brick: Brick { one.get(brick) == other.get(brick) }
+  require can_add_all(sums, rows, one, unknown)
+  claim can_add_all(sums, rows, other, unknown)
+
+  if not sums.is_empty() { adds_alike(sums[..sums.size - 1], rows, one, other, unknown) }
+}
+
 // The working goes from an empty brick up to one whose number is written, and x comes from the
 // equation there, which has no other answer.
 pub spec fn can_follow(algebra: Algebra, rows: Rows, written: Written) -> Bool {

@@ -103,7 +103,7 @@ spec fn has_no_addition(rows: Rows, known: Numbers) -> Bool {
 }
 
 // If no step of the kinds that a pupil takes leads out of `reached`, they never get beyond it.
-proof fn stays_inside(steps: [Step], rows: Rows, clues: Numbers, reached: Numbers) {
+pub proof fn stays_inside(steps: [Step], rows: Rows, clues: Numbers, reached: Numbers) {
   require every brick: Brick {
     if clues.has(brick) { reached.has(brick) }
   }
@@ -115,6 +115,29 @@ proof fn stays_inside(steps: [Step], rows: Rows, clues: Numbers, reached: Number
   }
 
   if not steps.is_empty() { stays_inside(steps[..steps.size - 1], rows, clues, reached) }
+}
+
+// A pupil keeps the clues, and writes only the pyramid's own numbers.
+pub proof fn stays_right(steps: [Step], pyramid: Pyramid, clues: Numbers) {
+  require fits(pyramid, clues) and can_follow(steps, pyramid.rows, SpecMap.of(clues))
+  claim every brick: Brick {
+    if clues.has(brick) { after(steps, SpecMap.of(clues)).has(brick) }
+  }
+
+  claim every brick: Brick {
+    if after(steps, SpecMap.of(clues)).get(brick) is some(number) {
+      brick.is_within(pyramid.rows) and pyramid.at(brick) == number
+    }
+  }
+
+  if not steps.is_empty() { stays_right(steps[..steps.size - 1], pyramid, clues) }
+}
+
+// These steps lead from the clues to `reached`, and no step leads any further.
+pub spec fn ends_at(steps: [Step], rows: Rows, clues: Numbers, reached: Numbers) -> Bool {
+  can_follow(steps, rows, SpecMap.of(clues))
+    and identical(SpecMap.of(reached), after(steps, SpecMap.of(clues)))
+    and has_no_step(rows, reached)
 }
 
 // Returns the step that completes a brick and the two beneath it, if just one of them is missing.

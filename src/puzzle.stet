@@ -1,7 +1,9 @@
 // A pyramid with gaps. Only a fair one can be built.
+import ./algebra
+import ./arithmetic { Step, ends_at, stays_inside, stays_right }
 import ./elimination { Clue }
 import ./pyramid { Brick, Numbers, Pyramid, fits }
-import ./solver { Solution, gets_stuck, is_honest, is_worked_from, solve, solves }
+import ./solver { Solution, gets_stuck, is_honest, is_worked_from, opens_fully, solve, solves }
 
 // The rival agrees with every clue but this one, so this one can't follow from the others.
 pub spec fn differs_only_at(rival: Pyramid, clues: Numbers, brick: Brick) -> Bool {
@@ -34,6 +36,7 @@ pub type Puzzle {
   claim solves(@solution, @pyramid)
   // Each line of the key uses only what's revealed or already worked out.
   claim is_worked_from(@solution, @pyramid.rows, @clues)
+  claim opens_fully(@solution, @pyramid.rows, @clues)
   // Its label names the simplest method that finishes it.
   claim is_honest(@solution.method(), @pyramid.rows, @clues)
   // It's labeled as needing an unknown only when adding and subtracting get stuck.
@@ -44,6 +47,33 @@ pub data Question { clues: Numbers, unknown: Brick? }
 
 pub fn Puzzle.question(self) -> Question {
   Question { clues: @clues, unknown: @solution.algebra?.unknown }
+}
+
+// A pupil who adds and subtracts until stuck, in whatever order, finds the marked brick still
+// empty, and has every number that's needed to add up from it to the key's equation.
+pub proof fn advice_leads_to_the_key(puzzle: Puzzle, steps: [Step], reached: Numbers) {
+  require ends_at(steps, puzzle.pyramid.rows, puzzle.question().clues, reached)
+  claim if puzzle.solution.algebra is some(working) {
+    puzzle.question().unknown == working.unknown
+      and algebra.can_follow(working, puzzle.pyramid.rows, SpecMap.of(reached))
+  }
+
+  Puzzle { pyramid, clues, solution } = puzzle
+  rows = pyramid.rows
+  key = solution.algebra else return
+  prove every opened: Numbers {
+    if ends_at(solution.opening, rows, clues, opened) {
+      algebra.can_follow(key, rows, SpecMap.of(reached))
+    }
+  } by {
+    // Neither the pupil nor the key gets beyond where the other stops.
+    stays_right(steps, pyramid, clues)
+    stays_right(solution.opening, pyramid, clues)
+    stays_inside(steps, rows, clues, opened)
+    stays_inside(solution.opening, rows, clues, reached)
+    prove every brick: Brick { opened.get(brick) == reached.get(brick) }
+    algebra.adds_alike(key.sums, rows, SpecMap.of(opened), SpecMap.of(reached), key.unknown)
+  }
 }
 
 // Reveals the picked bricks. Returns none if they don't lead to a solution, or if one of them

@@ -19,6 +19,11 @@ pub fn draw(page: Page, questions: [Question]) -> Text {
   // The page's label is honest about every pyramid on it.
   proved require every question in questions { is_honest(page.method, page.rows, question.clues) }
 
+  // Every pyramid that needs an unknown has a mark, and no other does.
+  proved require every question in questions {
+    (question.unknown is not none) == (page.method is :unknown)
+  }
+
   cells = List.filled_by(questions.size, at => draw_puzzle(page, page.cell(at), questions[at]))
   page.finish(Kind.sheet.title, draw_heading(page), cells)
 }

@@ -1,6 +1,6 @@
 // Works a puzzle from its clues alone, by the simplest method that does the job.
 import ./algebra { Algebra }
-import ./arithmetic { Step, after, can_follow, fill_in, has_no_step, is_complete }
+import ./arithmetic { Step, after, can_follow, ends_at, fill_in, has_no_step, is_complete }
 import ./arithmetic { adding_will_do, arithmetic_will_do }
 import ./pyramid { Brick, Numbers, Pyramid, Rows, bricks, fits }
 
@@ -50,6 +50,11 @@ pub spec fn is_worked_from(solution: Solution, rows: Rows, clues: Numbers) -> Bo
     and identical(SpecMap.of(solution.numbers), after(solution.closing, resumed))
 }
 
+// The key adds and subtracts as far as that goes, before it turns to any unknown.
+pub spec fn opens_fully(solution: Solution, rows: Rows, clues: Numbers) -> Bool {
+  any reached: Numbers { ends_at(solution.opening, rows, clues, reached) }
+}
+
 // `reached` has all the clues and lacks a brick, and no step leads out of it. So a pupil who adds
 // and subtracts in any order stays inside it, and never finishes.
 pub spec fn is_dead_end(rows: Int, clues: Numbers, reached: Numbers) -> Bool {
@@ -82,11 +87,13 @@ pub fn solve(rows: Rows, clues: Numbers) -> Solution? {
   }
 
   claim if result is some(solution) { is_worked_from(solution, rows, clues) }
+  claim if result is some(solution) { opens_fully(solution, rows, clues) }
   claim if result is some(solution) { is_honest(solution.method(), rows, clues) }
   claim if not gets_stuck(rows, clues) { result is some(solution) and solution.algebra is none }
 
   var known = copy clues
   opening = fill_in(rows, edit known)
+  prove ends_at(opening, rows, clues, known)
   if is_complete(rows, known) {
     prove arithmetic.finishes(opening, rows, clues)  // The key itself shows that it can be done.
     return Solution { opening, algebra: none, closing: [], numbers: known }
