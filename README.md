@@ -50,9 +50,9 @@ a pattern of clues that always works.
 
 ## What's proved
 
-The proofs hold for every puzzle that the program makes, and stop where it's handed over to be
-drawn. They don't say that each puzzle lands in the right place on a page, or that a run always
-finishes without a panic.
+The proofs about puzzles hold for every one that the program makes, and stop where it's handed over
+to be drawn. They don't say that each puzzle lands in the right place on a page, or that a run
+always finishes without a panic.
 
 **Proved**
 - Every brick is a positive whole number, and the sum of the two beneath it.
@@ -72,6 +72,9 @@ finishes without a panic.
   number that's needed to add up from it to the solution's equation.
 - The tops that it picks are different, rising, and from the roomy top to three times that.
 - A top is refused as too small if it's below the smallest top, and never otherwise.
+- A run that's refused touches no file.
+- No page is saved until the folder has been cleared out, with no removal failing. Clearing out
+  removes only files that were found to be old pages. Finding them is only tested.
 
 **Checked on every run,** with a proof that the check can't be skipped
 - No revealed brick follows from the others. For each, the program builds a second pyramid of

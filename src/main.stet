@@ -33,6 +33,10 @@ fn report_too_small(problem: TopTooSmall) -> u8 {
 }
 
 fn main() -> u8 {
+  // A run that's refused removes nothing.
+  claim before saving.replace_pages(_, _) { lesson.prepare returned _ }
+  claim never uses files except [saving.replace_pages]
+
   options = cli.read<Options>("pyramids") catch e { return cli.report(e) }
   seed = options.seed else Random.below(fresh_seeds)
   request = Request { tops: options.tops, rows: options.rows, paper: options.paper, seed }
