@@ -71,7 +71,6 @@ pub proof fn advice_leads_to_the_key(puzzle: Puzzle, steps: [Step], reached: Num
     stays_right(solution.opening, pyramid, clues)
     stays_inside(steps, rows, clues, opened)
     stays_inside(solution.opening, rows, clues, reached)
-    prove every brick: Brick { opened.get(brick) == reached.get(brick) }
     algebra.adds_alike(key.sums, rows, SpecMap.of(opened), SpecMap.of(reached), key.unknown)
   }
 }

@@ -93,7 +93,6 @@ pub fn solve(rows: Rows, clues: Numbers) -> Solution? {
 
   var known = copy clues
   opening = fill_in(rows, edit known)
-  prove ends_at(opening, rows, clues, known)
   if is_complete(rows, known) {
     prove arithmetic.finishes(opening, rows, clues)  // The key itself shows that it can be done.
     return Solution { opening, algebra: none, closing: [], numbers: known }
