@@ -44,5 +44,4 @@
   goes for pages from earlier releases too. A link is never a page, wherever it leads.
 - If an old page can't be removed, the run exits with 3 and saves nothing. Other old pages may be
   gone by then.
-- A save that's killed may leave a hidden draft. It isn't a page, and stays until a page of that
-  name is saved again.
+- A save that's killed may leave a hidden draft. It isn't counted as a page.
