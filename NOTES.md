@@ -1,13 +1,9 @@
 # Notes
 
 ## Open questions
-- Is a page that a teacher has edited still "a file that this program wrote"? Taken as no, so one
-  that's been drawn on, or saved from a drawing program, stays. But one whose words or numbers were
-  only retyped in a text editor looks just like a page, and is removed unless it's renamed. Telling
-  those apart would take a checksum in every page, which would change the keys.
-- Does a disk error make a file one that "can't be read"? Taken as no, since it may be an old page.
-  The file stays, but the run exits with 3 and saves nothing. It goes on past a file that it has no
-  permission to read.
+- What's a "character" of a name? Taken as a Unicode code point, with names compared just as they're
+  written. So an accent that's stored apart from its letter counts toward the 40, and `Zoë` stored
+  each way is two pupils, as `Ada` and `ada` are.
 
 ## Rules that must always hold
 1. Every brick is a positive whole number, and the sum of the two beneath it.
@@ -20,21 +16,29 @@
    "Working backward" that they don't but adding alone does, and "Adding only" that adding will do.
 6. Every line of a key is true, and uses only what's revealed or already worked out.
 7. A pupil's sheet shows the clues and none of the answers, and its key is for the same pyramids.
-8. A top is refused only if it has no fair puzzles, whatever the seed.
-9. The same rows, tops and seed give the same puzzles, whether the tops were picked or typed.
+8. A top is refused only if it has no fair puzzles, whatever the seed. For a class, it's refused
+   only if it's below the roomy top, whatever the list and the seed.
+9. The same rows, tops, seed and any class list give the same puzzles, whether the tops were picked
+   or typed.
 10. A pupil who adds and subtracts until stuck, and then adds up from the brick marked x, always
     reaches the equation in the key.
-11. The folder never holds pages of two runs, even after a save that fails or is killed.
+11. The folder never holds pages of two runs, of either kind, even after a save that fails or is
+    killed.
 12. A run never removes or changes a teacher's own file, unless it needs that file's name.
+13. No two pupils in a class set have the same pyramid for the same question, whatever their levels.
+14. Each pupil's puzzles are fair and at the level beside their name, and the key with their name is
+    for those very puzzles.
+15. `class.html` holds no answers, even out of sight, and no label or color that tells a level.
 
 ## Other rules
 - The limits of 8 rows and a top of 1,000,000 are what stays legible on a page.
-- A run that's refused, for any of its tops or for a bad option, saves and removes nothing.
+- A run that's refused, for any of its tops, a bad option or a bad class list, saves and removes
+  nothing.
 - Where fair puzzles are too rare for the search to find one, it uses a fixed pattern of gaps.
 - One unknown is always enough, and the key never subtracts a term that has x in it. Clues that
   would need more aren't used.
 - The x is small, and in the top left corner of an unshaded brick, so there's still room for the
-  number. Only the pupil's "Using an unknown" sheet has it.
+  number. Only the sheets that need an unknown have it, and not their keys.
 - The search picks the best of 20 fair puzzles. It prefers, in this order: a bottom row that's new
   to the run, a backward puzzle that's at least half subtraction, a new pattern of gaps, and few
   repeated numbers. Three rows have only one pattern that needs an unknown, the corners.
@@ -42,6 +46,19 @@
   that.
 - An old page is known by its title and footer, which give the name that it was saved under. That
   goes for pages from earlier releases too. A link is never a page, wherever it leads.
+- An old class file is known by its title, which says whether it's the sheets or the keys. It counts
+  as one old page, however large it is.
+- A page or a class file that's been drawn on, or saved from a drawing program, is the teacher's
+  own, and stays. One whose words or numbers were only retyped in a text editor is still a page, and
+  is removed unless it's renamed.
+- A file that the run has no permission to read stays, and the run goes on. After a disk error on a
+  file with a page's name, the file stays, but the run exits with 3 and saves nothing.
 - If an old page can't be removed, the run exits with 3 and saves nothing. Other old pages may be
   gone by then.
 - A save that's killed may leave a hidden draft. It isn't counted as a page.
+- A class list is UTF-8. A spreadsheet's empty row, which is a lone comma, is a blank line. Tabs and
+  other languages' spaces count as spaces around a name or a level.
+- Quotes that are part of a name stay, as in `Robert "Bob"`. In a quoted name, two stand for one, as
+  a spreadsheet writes them.
+- A pupil's name is at the top right of each page, in place of the line to write it on. A long one
+  is set in smaller type.
