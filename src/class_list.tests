@@ -1,0 +1,84 @@
+fn numbered_pupils(count: Size) -> Text {
+  List.filled_by(count, at => "Pupil {at + 1}, adding\n").join("")
+}
+
+test "a spreadsheet's export is read in order" {
+  export = "\u{feff}Name,Level\r\n\"Okafor, Ada\",Backward\r\n\r\n  李明 , \"ADDING\" \r\n,\r\n"
+    + "Tom & <Jo>,unknown"
+  expect parse(export) == [
+    Pupil { name: "Okafor, Ada", level: :backward },
+    Pupil { name: "李明", level: :adding },
+    Pupil { name: "Tom & <Jo>", level: :unknown },
+  ]
+}
+
+test "only the spaces and quotes around a name are dropped" {
+  (line, name) = each(
+    ("\u{feff}Ada,adding", "Ada"),
+    (` " Ada  Okafor " , adding`, "Ada  Okafor"),
+    ("\u{3000}李明\u{a0},\tadding", "李明"),
+    (`"Ada Okafor, adding"`, "Ada Okafor"),
+    (`Robert "Bob", adding`, `Robert "Bob"`),
+    (`"Bob" Smith, adding`, `"Bob" Smith`),
+    (`"Robert ""Bob""",adding`, `Robert "Bob"`),
+    ("O'Neil, unknown, adding", "O'Neil, unknown"),
+    ("علی\u{200c}رضا, adding", "علی\u{200c}رضا"),
+  )
+  expect parse(line) == [Pupil { name, level: :adding }]
+}
+
+test "a name has up to 40 characters, however many bytes they take" {
+  letter = each("a", "é", "李", "𠮷")
+  expect parse("\"{letter.repeat(40)}\", adding")[0].name == letter.repeat(40)
+  expect parse("{letter.repeat(41)}, adding") fails :bad_line(1, :long_name)
+}
+
+test "names that are nearly alike are different pupils" {
+  expect parse("Ada, adding\nada, adding\nAda O, adding\nAda  O, adding").size == 4
+}
+
+test "the first bad line is reported, counting every line" {
+  (line, fault): (Str, Fault) = each(
+    ("Ben", :no_level),
+    ("adding", :no_level),
+    ("Ben,", :no_level),
+    ("Ben, hard", :no_level),
+    ("Ben, adding,", :no_level),
+    ("Name, level", :no_level),
+    (", adding", :no_name),
+    (` " " , adding`, :no_name),
+    ("B\ten, adding", :control_char),
+    ("Ben\u{0}, adding", :control_char),
+    ("Ben\u{7f}, adding", :control_char),
+    ("\u{9b}Ben, adding", :control_char),
+    ("Ben, adding\rCy, adding", :control_char),
+    (`"Ada" , backward`, :repeated_name),
+  )
+  list = concat(["\nName, Level\nAda, adding\n \r\n{line}\nDev, hard\n", [0xff]])
+  expect parse(list) fails :bad_line(number, found) and number == 5 and found == fault
+}
+
+test "so is one that isn't UTF-8" {
+  expect parse(concat(["Ada, adding\nZo", [0xeb], ", adding"])) fails :bad_line(2, :not_utf8)
+}
+
+test "only the first line that isn't blank can be a heading" {
+  expect parse("\n\n,\"LEVEL\"\nLevel, adding").size == 1
+  expect parse("Name, level\nName, level\nAda, adding") fails :bad_line(2, :no_level)
+}
+
+test "a class has from 1 to 40 pupils" {
+  expect parse(each("", "\u{feff}", " \r\n\n", "Name, Level\n")) fails :no_pupils
+  expect parse("Name, Level\n{numbered_pupils(40)}\n").size == 40
+  expect parse("Name, Level\n{numbered_pupils(41)}") fails :bad_line(42, :too_many)
+}
+
+test "any name that a spreadsheet quotes comes back as written" (middle: Text, level: Method) {
+  chars = middle.char_list().filter(char => Int(char) is 0x20..=0x7e | 0xa0..=0x10ffff)
+  name = "A{chars.first_items(38).map(char => "{char}").join("")}z"
+  expect parse("\"{name.replace(`"`, `""`)}\",{level.name}\r\n") == [Pupil { name, level }]
+}
+
+test "any bytes at all are read or refused" (list: List<u8>) {
+  _ = parse(list) catch _ {}
+}
