@@ -1,6 +1,7 @@
-// Searches for three versions of a puzzle that share a top number. It only proposes pyramids and
-// clues: Puzzle.new decides whether they're fair, and the solver decides their label.
+// Searches for different puzzles that share a top number. It only proposes pyramids and clues:
+// Puzzle.new decides whether they're fair, and the solver decides their label.
 import random
+import ./class_list { max_pupils }
 import ./elimination { pick_clues, weighted_sum, weights }
 import ./puzzle { Puzzle }
 import ./pyramid { Brick, Pyramid, Rows, bricks, top_brick }
@@ -98,6 +99,27 @@ pub fn Maker.versions(edit self, top: Top) -> Versions {
   Versions { adding, backward, unknown }
 }
 
+// One question for a whole class: a puzzle for each pupil, at that pupil's level.
+pub fn Maker.for_class(edit self, top: Top, levels: [Method]) -> List<Puzzle> {
+  require top >= roomy_top(@rows) and levels.size <= max_pupils
+  claim result.size == levels.size and @rows == old @rows
+  claim every at, puzzle in result { is_version(puzzle, @rows, top, levels[at]) }
+  claim every at, puzzle in result {
+    every earlier in 0..at { result[earlier].pyramid != puzzle.pyramid }
+  }
+
+  var puzzles = List<Puzzle>()
+  for level in levels {
+    taken = puzzles.map(puzzle => puzzle.pyramid)
+    var shortlist = random_puzzles(edit @rng, @rows, top, level)
+    shortlist.retain(puzzle => not taken.has(puzzle.pyramid))
+    if shortlist.is_empty() { shortlist.push(first_free_puzzle(@rows, top, level, taken)) }
+    puzzles.push(@pick_best(shortlist))
+  }
+
+  puzzles
+}
+
 // `neighbors` are the pyramids that the other versions have in this place on the page.
 fn Maker.search(edit self, top: Top, method: Method, neighbors: [Pyramid]) -> Puzzle {
   require top >= smallest_top(@rows)
@@ -115,6 +137,10 @@ fn Maker.search(edit self, top: Top, method: Method, neighbors: [Pyramid]) -> Pu
     shortlist = List.filled_by(shortlist_size, _ => tight_puzzle(edit @rng, @rows, top, method))
   }
 
+  @pick_best(shortlist)
+}
+
+fn Maker.pick_best(edit self, shortlist: [Puzzle]) -> Puzzle {
   best = shortlist.min_by(puzzle => @dullness(puzzle)) else panic("it isn't empty")
   @used_bottoms.add(best.pyramid.bottom())
   @used_layouts.add(layout(best))
@@ -149,6 +175,34 @@ fn tight_puzzle(edit rng: random.Rng, rows: Rows, top: Top, method: Method) -> P
   puzzle = Puzzle.new(pyramid, pick_clues(rows, pattern.shown)) else panic("the pattern is fair")
   if puzzle.solution.method() != method { panic("the pattern calls for this method") }
   puzzle
+}
+
+// A class can use most of the pyramids that a top has, so this goes through them in order, and
+// leaves nothing to luck. Varying the first two numbers and the last is enough: with a roomy top,
+// that gives a full class their own at any one level, so the others can't have taken them all.
+fn first_free_puzzle(rows: Rows, top: Top, method: Method, taken: [Pyramid]) -> Puzzle {
+  require top >= roomy_top(rows) and taken.size < max_pupils
+  claim is_version(result, rows, top, method) and not taken.has(result.pyramid)
+
+  pattern = tight.pattern(rows, method)
+  clues = pick_clues(rows, pattern.shown)
+  counts = weights(rows, top_brick(rows))
+  for second in 1..top {
+    for first in 1..top {
+      var bottom = copy pattern.least_bottom
+      bottom[0] = first
+      bottom[1] = second
+      bottom[rows - 1] += top - weighted_sum(counts, bottom)
+      pyramid = Pyramid.on(bottom) else break
+      if taken.has(pyramid) { continue }
+      puzzle = Puzzle.new(pyramid, clues) else continue
+      if pyramid.top() != top { panic("the weights give the top") }
+      if puzzle.solution.method() != method { panic("the pattern calls for this method") }
+      return puzzle
+    }
+  }
+
+  panic("a roomy top has a pyramid for every pupil")
 }
 
 // Ranks fair puzzles, with the worst fault first.

@@ -184,3 +184,54 @@ test "on three rows, only the corners need an unknown" {
   expect patterns.filter(shown => method_for(3, shown) == "unknown")
     == [[brick_at(2, 0), brick_at(0, 2), brick_at(0, 0)].list()]
 }
+
+fn check_class(puzzles: [Puzzle], rows: Rows, top: Top, levels: [Method]) {
+  expect puzzles.size == levels.size
+  for at, puzzle in puzzles { check_version(puzzle, rows, top, levels[at]) }
+  expect Set.of(puzzles.map(puzzle => copy puzzle.pyramid.bottom())).size == levels.size
+}
+
+type Levels = List<Method> where it.size <= 4
+
+test "each pupil gets a pyramid of their own, at their level" (
+  rows: Rows,
+  top: Top,
+  levels: Levels,
+  seed: Int,
+) {
+  var maker = Maker.new(rows, seed)
+  roomy = max(top, roomy_top(rows))
+  check_class(maker.for_class(roomy, levels), rows, roomy, levels)
+}
+
+test "so does a full class of any mix, where there are only 49 pyramids" (
+  levels: [Method; 40],
+  seed: Int,
+) {
+  var maker = Maker.new(3, seed)
+  check_class(maker.for_class(16, levels), 3, 16, levels)
+}
+
+test "and a full class that's all at one level, time after time" {
+  rows: Rows = each(3, 4)
+  levels = List.filled(40, each(Method.all))
+  var maker = Maker.new(rows, seed: 1)
+  for _ in 0..3 {
+    check_class(maker.for_class(roomy_top(rows), levels), rows, roomy_top(rows), levels)
+  }
+}
+
+// A higher top has at least as many, since raising the last number keeps a puzzle fair.
+test "with no luck at all, each level has 40 pyramids at the roomy top of every height" {
+  rows: Rows = each(min_rows..=max_rows)
+  top: Top = each(roomy_top(rows), roomy_top(rows) + 1, max_top)
+  method = each(Method.all)
+  var taken = List<Pyramid>()
+  for _ in 0..40 {
+    puzzle = first_free_puzzle(rows, top, method, taken)
+    if taken.size is 0 | 39 { check_version(puzzle, rows, top, method) }
+    taken.push(puzzle.pyramid)
+  }
+
+  expect Set.of(taken.map(pyramid => copy pyramid.bottom())).size == 40
+}
