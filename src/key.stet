@@ -14,13 +14,13 @@ const line_height = 140
 const char_width = 56
 const column_gap = 150
 
-pub fn draw(page: Page, puzzles: [Puzzle]) -> Text {
+pub fn draw(page: Page, puzzles: [Puzzle]) -> Html {
   proved require every puzzle in puzzles {
     puzzle.pyramid.rows == page.rows and puzzle.solution.method() == page.method
   }
 
   cells = List.filled_by(puzzles.size, at => draw_puzzle(page, page.cell(at), puzzles[at]))
-  page.finish(Kind.key.title, draw_heading(page), cells)
+  page.finish(Kind.key.title, theme(page.method), draw_heading(page), cells)
 }
 
 fn draw_heading(page: Page) -> Html {

@@ -11,7 +11,7 @@ fn full_page(rows: Rows, top: Top, paper: Paper) -> Page {
 test "a key has every number, and a letter in each brick that wasn't a clue" {
   var search = Maker.new(4, seed: 1)
   puzzle = copy search.versions(100).unknown
-  drawn = copy read_pyramids(draw(full_page(4, 100, :a4), [puzzle]))[0]
+  drawn = copy read_pyramids(draw(full_page(4, 100, :a4), [puzzle]).xml())[0]
   expect drawn.numbers == numbers_in(all_bricks(4), puzzle.pyramid.bottom())
   expect Set.of(drawn.letters.values())
     == Set.of(all_bricks(4).filter(brick => not puzzle.clues.has(brick)))
@@ -25,7 +25,7 @@ test "the working stays in its cell, in type of at least 7 points" {
   page = full_page(rows, top, each(Paper.all))
   var search = Maker.new(rows, seed: 1)
   for _ in 0..10 {
-    drawn = copy read_pyramids(draw(page, [search.versions(top).unknown]))[0]
+    drawn = copy read_pyramids(draw(page, [search.versions(top).unknown]).xml())[0]
     base = drawn.frames[brick_at(0, 0)]
     for line in drawn.lines {
       expect line.size >= 25

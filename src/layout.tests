@@ -4,7 +4,7 @@ import ./maker { Maker, Top, max_top, roomy_top }
 import ./model { brick_at }
 import ./page { Grid, Page, Paper }
 import ./pyramid { Rows, max_rows, min_rows }
-import ./reader { Drawn, Frame, Label, labels_in, read_pyramids }
+import ./reader { Drawn, Frame, Label, labels_in, read_pyramids, words_around_pyramids }
 import ./sheet
 import ./solver { Method }
 
@@ -33,6 +33,10 @@ fn char_width(char: Char) -> Int {
     'M' | 'm' | 'w' => 833
     'W' => 944
     'A'..='Z' => 778
+    '李' => 1000
+    '@' => 1015
+    'Щ' => 1020
+    '😀' => 1245
     else => 556
   }
 }
@@ -103,8 +107,8 @@ test "the longest numbers fit their bricks, on every grid of every height and pa
       for method in Method.all {
         page = Page { paper, rows, grid, method, number: 1, seed: 0 }
         puzzle = versions.by(method)
-        check_layout(sheet.draw(page, List.filled(grid.size(), puzzle.question())), paper)
-        check_layout(key.draw(page, List.filled(grid.size(), puzzle)), paper)
+        check_layout(sheet.draw(page, List.filled(grid.size(), puzzle.question())).xml(), paper)
+        check_layout(key.draw(page, List.filled(grid.size(), puzzle)).xml(), paper)
       }
     }
   }
@@ -122,10 +126,27 @@ test "the mark is as large as the advice, and leaves room for a number as large 
   for paper in Paper.all {
     for grid in Set.of(List.filled_by(fullest.size(), fewer => fullest.for_only(fewer + 1))) {
       page = Page { paper, rows, grid, method: :unknown, number: 1, seed: 0 }
-      svg = sheet.draw(page, [question])
+      svg = sheet.draw(page, [question]).xml()
       check_layout(svg, paper)
       [advice, mark] = labels_in(svg).filter(label => label.words.has('x')) else panic("two x's")
       expect mark.words == "x" and mark.size >= advice.size
+    }
+  }
+}
+
+test "a name is shown as written, and the longest fits, on a sheet and on its key" {
+  (rows, method): (Rows, Method) = (3, each(Method.all))
+  var search = Maker.new(rows, seed: 1)
+  puzzle = copy search.versions(100).by(method)
+  longest = ["W", "@", "m", "o", "Щ", "李", "😀", "&"].map(letter => letter.repeat(40))
+  for name in longest + ["J", `Tom & <Jo> "O'Neil" &amp;`] {
+    for paper in Paper.all {
+      grid = Grid.fullest(rows, 100)
+      page = Page { paper, rows, grid, method, number: 1, seed: 0, pupil: name }
+      for svg in [sheet.draw(page, [puzzle.question()]), key.draw(page, [puzzle])] {
+        check_layout(svg.text(), paper)
+        expect words_around_pyramids(svg.text()).has(name)
+      }
     }
   }
 }

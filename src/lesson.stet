@@ -59,11 +59,11 @@ pub fn prepare(request: Request) -> Lesson {
       handouts.push(Handout {
         sheet: File {
           name: PageFile { method, kind: :sheet, number }.name(),
-          svg: sheet.draw(page, puzzles.map(puzzle => puzzle.question())),
+          svg: sheet.draw(page, puzzles.map(puzzle => puzzle.question())).xml(),
         },
         key: File {
           name: PageFile { method, kind: :key, number }.name(),
-          svg: key.draw(page, puzzles),
+          svg: key.draw(page, puzzles).xml(),
         },
       })
     }

@@ -17,9 +17,16 @@ pub table theme(method: Method) -> Theme {
   :unknown  => Theme { label: "Using an unknown", color: "#a8430d", tint: "#fde3cc" }
 }
 
+// Every sheet of a class set looks like this, so that the class can't tell who has the easy one.
+pub const class_theme = Theme { label: "Number pyramids", color: "#5b3f9e", tint: "#e6dff5" }
+
 const margin = 150
 const heading_height = 380
 const gutter = 80
+
+// A pupil's name shares its line with the page's title, if it has one.
+const title_width = 550
+const max_name_size = 56
 
 // How many pyramids go across a page, and down it.
 pub data Grid { across: Int, down: Int }
@@ -45,7 +52,15 @@ pub fn Grid.for_only(self, count: Int) -> Grid {
 }
 
 // Pages are numbered from 1. The seed is printed, so that a sheet can be matched with its key.
-pub data Page { paper: Paper, rows: Rows, grid: Grid, method: Method, number: Int, seed: Int }
+pub data Page {
+  paper: Paper,
+  rows: Rows,
+  grid: Grid,
+  method: Method,
+  number: Int,
+  seed: Int,
+  pupil: Text? = none,  // whose it is, in a class set
+}
 
 pub fn Page.heading(self) -> Area {
   Area { x: margin, y: margin, width: @paper.width - 2 * margin, height: heading_height }
@@ -65,11 +80,11 @@ pub fn Page.cell(self, index: Int) -> Area {
 }
 
 // Wraps the drawings, one for each cell, in a numbered and labeled page.
-pub fn Page.finish(self, title: Str, heading: Html, cells: [Html]) -> Text {
-  Theme { label, color, .. } = theme(@method)
+pub fn Page.finish(self, title: Str, look: Theme, heading: Html, cells: [Html]) -> Html {
+  Theme { label, color, .. } = look
   area = @heading()
   var parts = [
-    text(area.x, area.y + 25, title, Style { size: 38, color: gray }),
+    @top_line(if title == label { none } else { title }),  // It isn't said twice.
     text(area.x, area.y + 115, label, Style { size: 80, color, weight: :bold }),
     rule(area.x, area.y + 155, area.width, color, 6),
     heading,
@@ -84,15 +99,46 @@ pub fn Page.finish(self, title: Str, heading: Html, cells: [Html]) -> Text {
   footer = "Seed {@seed} · page {@number}"
   footer_style = Style { size: 26, color: gray, anchor: :end }
   parts.push(text(area.right(), @paper.height - margin, footer, footer_style))
-  svg: Html = """
+
+  // A pupil's page goes inside a class file, which has the title and the style for them all.
+  head: Html = if @pupil is none {
+    "<title>{title}: {label}</title>\n{print_style(@paper)}\n"
+  } else {
+    ""
+  }
+
+  """
     <svg xmlns="http://www.w3.org/2000/svg" width="{millimeters(@paper.width)}" height="{millimeters(@paper.height)}" viewBox="0 0 {@paper.width} {@paper.height}" font-family="Arial, Helvetica, 'Liberation Sans', sans-serif">
-    <title>{title}: {label}</title>
-    {print_style(@paper)}
-    <rect width="100%" height="100%" fill="#ffffff"/>
+    {head}<rect width="100%" height="100%" fill="#ffffff"/>
     {parts}</svg>
 
     """
-  svg.xml()
+}
+
+fn Page.top_line(self, title: Str?) -> Html {
+  area = @heading()
+  var line: Html = "", room = area.width
+  if title is some(words) {
+    line.add(text(area.x, area.y + 25, words, Style { size: 38, color: gray }))
+    room -= title_width
+  }
+
+  if @pupil is some(name) {
+    size = min(max_name_size, 100 * room / name.char_list().sum(widest))
+    line.add(text(area.right(), area.y + 25, name, Style { size, anchor: :end }))
+  }
+
+  line
+}
+
+// A percentage of the font size. An SVG can't measure text, so this is a safe guess.
+fn widest(char: Char) -> Int {
+  match char {
+    'm' | 'w' => 85
+    'a'..='z' | '0'..='9' | ' ' | '-' => 60
+    '!'..='~' => 105
+    else => 125
+  }
 }
 
 fn millimeters(tenths: Int) -> Text { "{tenths / 10}.{tenths % 10}mm" }

@@ -27,13 +27,23 @@ fn attribute(tag: Str, name: Str) -> Int {
   setting(tag, name).to_int() else panic("not a whole number")
 }
 
+fn unescaped(words: Str) -> Text {
+  expect not words.has('<')
+  var plain = "{words}"
+  for (entity, char) in [("lt", "<"), ("gt", ">"), ("quot", `"`), ("#39", "'"), ("amp", "&")] {
+    plain = plain.replace("&{entity};", char)
+  }
+
+  plain
+}
+
 pub fn labels_in(svg: Str) -> List<Label> {
   svg.lines().filter(line => line.starts_with("<text ")).map(tag => Label {
     x: attribute(tag, "x"),
     y: attribute(tag, "y"),
     size: attribute(tag, "font-size"),
     anchor: setting(tag, "text-anchor"),
-    words: (tag.cut('>').1 else panic("an unclosed tag")).trim_suffix("</text>"),
+    words: unescaped((tag.cut('>').1 else panic("an unclosed tag")).trim_suffix("</text>")),
   })
 }
 

@@ -1,7 +1,7 @@
 // Draws the pupil's sheet. It's given only the questions, so it has no answers to give away.
 import markup
 import ./drawing { Area, Style, Wall, faint, gray, rule, text }
-import ./page { Page, theme }
+import ./page { Page, Theme, class_theme, theme }
 import ./page_file { Kind }
 import ./puzzle { Question }
 import ./solver { Method, is_honest }
@@ -15,7 +15,7 @@ table advice(method: Method) -> Str {
   :unknown  => "Add and subtract until you get stuck. Then use the brick marked x, and add up to an equation."
 }
 
-pub fn draw(page: Page, questions: [Question]) -> Text {
+pub fn draw(page: Page, questions: [Question]) -> Html {
   // The page's label is honest about every pyramid on it.
   proved require every question in questions { is_honest(page.method, page.rows, question.clues) }
 
@@ -25,24 +25,35 @@ pub fn draw(page: Page, questions: [Question]) -> Text {
   }
 
   cells = List.filled_by(questions.size, at => draw_puzzle(page, page.cell(at), questions[at]))
-  page.finish(Kind.sheet.title, draw_heading(page), cells)
+  page.finish(Kind.sheet.title, look(page), draw_heading(page), cells)
+}
+
+fn look(page: Page) -> Theme {
+  if page.pupil is none { theme(page.method) } else { class_theme }
 }
 
 fn draw_heading(page: Page) -> Html {
   area = page.heading()
   rule_text = "Each brick is the sum of the two beneath it. Fill in the empty bricks."
+  name_line: Html = if page.pupil is none { draw_name_line(area) } else { "" }
+  Html.join([
+    name_line,
+    text(area.x, area.y + 230, rule_text, Style { size: 40 }),
+    text(area.x, area.y + 290, advice(page.method), Style { size: 40 }),
+  ])
+}
+
+fn draw_name_line(area: Area) -> Html {
   Html.join([
     text(area.right() - 640, area.y + 110, "Name", Style { size: 38, color: gray, anchor: :end }),
     rule(area.right() - 620, area.y + 115, 620, gray, 2),
-    text(area.x, area.y + 230, rule_text, Style { size: 40 }),
-    text(area.x, area.y + 290, advice(page.method), Style { size: 40 }),
   ])
 }
 
 // A pyramid, above lines for the pupil's working.
 fn draw_puzzle(page: Page, cell: Area, question: Question) -> Html {
   Question { clues, unknown } = question
-  colors = theme(page.method)
+  colors = look(page)
   wall = Wall.within(Area { ..cell, height: cell.height * 3 / 5 }, page.rows)
   largest = clues.values().max() else panic("a puzzle has clues")
   style = Style { size: wall.number_size(largest), weight: :bold }

@@ -1,7 +1,7 @@
 import ./model { all_bricks, brick_at, numbers_in }
 import ./page { Grid }
 import ./pyramid { Brick }
-import ./reader { labels_in, read_pyramids }
+import ./reader { labels_in, read_pyramids, words_around_pyramids }
 
 fn page_for(method: Method, number: Int) -> Page {
   Page { paper: :a4, rows: 3, grid: Grid { across: 1, down: 2 }, method, number, seed: 7 }
@@ -12,7 +12,7 @@ fn unmarked(clues: Map<Brick, Int>) -> Question { Question { clues, unknown: non
 test "each clue is drawn in its own brick, and the other bricks are empty" {
   corners = numbers_in([brick_at(0, 0), brick_at(0, 2), brick_at(2, 0)], [3, 5, 4])
   edge = numbers_in([brick_at(0, 0), brick_at(1, 0), brick_at(2, 0)], [9, 1, 6])
-  drawn = read_pyramids(draw(page_for(:backward, 1), [unmarked(corners), unmarked(edge)]))
+  drawn = read_pyramids(draw(page_for(:backward, 1), [unmarked(corners), unmarked(edge)]).xml())
   expect drawn.map(pyramid => pyramid.numbers) == [corners, edge]
   for pyramid in drawn {
     expect Set.of(pyramid.frames.keys()) == Set.of(all_bricks(3))
@@ -22,6 +22,24 @@ test "each clue is drawn in its own brick, and the other bricks are empty" {
 
 test "a later page has its label and seed, and goes on numbering the pyramids" {
   clues = numbers_in(all_bricks(3)[..3], [3, 5, 4])
-  words = labels_in(draw(page_for(:adding, 2), [unmarked(clues)])).map(label => label.words)
+  words = labels_in(draw(page_for(:adding, 2), [unmarked(clues)]).xml()).map(label => label.words)
   expect words.has("Adding only") and words.has("3)") and words.has("Seed 7 · page 2")
+}
+
+test "a pupil's own sheet has their name, and no label or color that tells their level" {
+  (method, shown) = each(
+    (Method.adding, [brick_at(0, 0), brick_at(0, 1), brick_at(0, 2)]),
+    (Method.backward, [brick_at(2, 0), brick_at(0, 0), brick_at(0, 1)]),
+    (Method.unknown, [brick_at(2, 0), brick_at(0, 0), brick_at(0, 2)]),
+  )
+  unknown: Brick? = if method is :unknown { brick_at(0, 1) } else { none }
+  question = Question { clues: numbers_in(shown, [3, 5, 4]), unknown }
+  svg = draw(Page { ..page_for(method, 2), pupil: "Ada" }, [question]).into_text()
+  rule_text = "Each brick is the sum of the two beneath it. Fill in the empty bricks."
+  expect words_around_pyramids(svg).join("|")
+    == "Ada|Number pyramids|{rule_text}|{advice(method)}|3)|Seed 7 · page 2"
+
+  colors = Set.of(svg.split('#').list()[1..].map(rest => "#{rest[..6]}"))
+  expect colors.keys().sorted().join(" ") == "#1f2933 #5b3f9e #66717c #d3d8de #e6dff5 #ffffff"
+  expect not svg.contains(theme(method).label)
 }
