@@ -10,7 +10,7 @@ import ./solver { Method }
 // With no tops, the lesson fills one page with tops of its own.
 pub data Request { tops: List<Top>, rows: Rows, paper: Paper, seed: Int }
 
-pub data File { name: Text, svg: Text }
+pub data File { name: Text, contents: Text }
 
 // One page of one version.
 pub data Handout { sheet: File, key: File }
@@ -29,12 +29,7 @@ pub fn prepare(request: Request) -> Lesson {
 
   Request { rows, paper, seed, .. } = request
   var search = Maker.new(rows, seed)
-  picked = search.any_tops(Grid.fullest(rows, roomy_top(rows)).size())
-  tops = if request.tops.is_empty() { picked } else { request.tops }
-
-  // A page doesn't say who chose its tops, so typing in the picked ones gives the same puzzles.
-  // Other tops start the seed afresh, as they did on the pages that teachers have already printed.
-  if tops != picked { search = Maker.new(rows, seed) }
+  tops = choose_tops(edit search, request)
   all_versions = tops.map(top => search.versions(top))
 
   // Each version has the tops that were asked for, in their order.
@@ -42,8 +37,7 @@ pub fn prepare(request: Request) -> Lesson {
     every method: Method { is_version(versions.by(method), rows, tops[at], method) }
   }
 
-  largest = tops.max() else panic("there's at least one top")
-  grid = Grid.fullest(rows, largest).for_only(tops.size)
+  grid = grid_for(rows, tops)
   var handouts = List<Handout>()
   for method in Method.all {
     var number = 0
@@ -59,15 +53,32 @@ pub fn prepare(request: Request) -> Lesson {
       handouts.push(Handout {
         sheet: File {
           name: PageFile { method, kind: :sheet, number }.name(),
-          svg: sheet.draw(page, puzzles.map(puzzle => puzzle.question())).xml(),
+          contents: sheet.draw(page, puzzles.map(puzzle => puzzle.question())).xml(),
         },
         key: File {
           name: PageFile { method, kind: :key, number }.name(),
-          svg: key.draw(page, puzzles).xml(),
+          contents: key.draw(page, puzzles).xml(),
         },
       })
     }
   }
 
   Lesson { tops, handouts }
+}
+
+// Takes a new search, and leaves it ready to make the puzzles for these tops.
+pub fn choose_tops(edit search: Maker, request: Request) -> List<Top> {
+  Request { rows, seed, .. } = request
+  picked = search.any_tops(Grid.fullest(rows, roomy_top(rows)).size())
+  tops = if request.tops.is_empty() { picked } else { request.tops }
+
+  // A page doesn't say who chose its tops, so typing in the picked ones gives the same puzzles.
+  // Other tops start the seed afresh, as they did on the pages that teachers have already printed.
+  if tops != picked { search = Maker.new(rows, seed) }
+  tops
+}
+
+pub fn grid_for(rows: Rows, tops: [Top]) -> Grid {
+  largest = tops.max() else panic("there's at least one top")
+  Grid.fullest(rows, largest).for_only(tops.size)
 }

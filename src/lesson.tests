@@ -1,67 +1,15 @@
-// Marks the finished pages as a teacher would, from nothing but their SVG and the model.
-import ./layout { check_layout }
-import ./marking { follow_advice, follow_working }
-import ./model { all_bricks, brick_at, is_basis, method_for, numbers_in }
 import ./pyramid { max_rows, min_rows }
-import ./reader { Drawn, labels_in, read_pyramids, words_around_pyramids }
-
-table method_labeled(words: Str) -> Str? {
-  "Adding only"      => "adding"
-  "Working backward" => "backward"
-  "Using an unknown" => "unknown"
-  else               => none
-}
-
-fn methods_named_on(file: File) -> List<Text> {
-  labels_in(file.svg).filter_map(label => method_labeled(label.words).map(name => "{name}"))
-}
-
-// The sheet marks just the brick that its key calls x, if there is one. A pupil who follows the
-// advice from there comes to the key's equation, and to no other.
-fn check_advice(rows: Int, puzzle: Drawn, answer: Drawn) {
-  lines = answer.lines.map(line => line.words)
-  stuck_at = lines.find_where(line => line.starts_with("Stuck, so let ")) else {
-    expect puzzle.letters.is_empty()
-    return
-  }
-
-  letter = lines[stuck_at].trim_prefix("Stuck, so let ").trim_suffix(" = x.")
-  expect puzzle.letters.keys() == ["x"] and puzzle.letters["x"] == answer.letters[letter]
-
-  // The key names the two bricks beneath its equation, and has simplified it two lines later.
-  pair_at = lines.find_where(line => line.cut('=').0.has('+')) else panic("it has an equation")
-  left = answer.letters[lines[pair_at].cut(' ').0]
-  expect follow_advice(rows, puzzle.numbers, puzzle.letters["x"])
-    == [(brick_at(left.level + 1, left.place), copy lines[pair_at + 2])]
-}
+import ./reader { words_around_pyramids }
+import ./teacher { mark_page, methods_named_on }
 
 fn mark_pages(handouts: [Handout], request: Request) {
   rows = request.rows
   var tops_by_method = Map<Text, List<Int>>()
   for handout in handouts {
-    check_layout(handout.sheet.svg, request.paper)
-    check_layout(handout.key.svg, request.paper)
-    puzzles = read_pyramids(handout.sheet.svg)
-    answers = read_pyramids(handout.key.svg)
-    expect puzzles.size == answers.size
-    for at, answer in answers {
-      bottom = List.filled_by(rows, place => answer.numbers[brick_at(0, place)])
-      expect bottom.all(number => number >= 1)
-      expect answer.numbers == numbers_in(all_bricks(rows), bottom)
-
-      clues = puzzles[at].numbers
-      expect clues == numbers_in(clues.keys(), bottom) and is_basis(rows, clues.keys())
-      expect puzzles[at].shaded() == Set.of(clues.keys())
-      expect answer.shaded() == Set.of(clues.keys())
-      expect puzzles[at].lines.is_empty()
-      check_advice(rows, puzzles[at], answer)
-      expect follow_working(clues, answer.letters, answer.lines.map(line => line.words))
-        == answer.numbers
-
-      method = method_for(rows, clues.keys())
-      expect methods_named_on(handout.sheet) == [method]
-      expect methods_named_on(handout.key) == [method]
-      tops_by_method.get_or_insert(method, []).push(answer.numbers[brick_at(rows - 1, 0)])
+    for marked in mark_page(handout.sheet.contents, handout.key.contents, rows, request.paper) {
+      expect methods_named_on(handout.sheet.contents) == [marked.method]
+      expect methods_named_on(handout.key.contents) == [marked.method]
+      tops_by_method.get_or_insert(marked.method, []).push(marked.top)
     }
   }
 
@@ -104,8 +52,8 @@ test "each page has its own version's label and advice, and says nothing else" {
       "The shaded bricks are the clues.",
       "The letters show one order to work in.",
     ]
-    expect words_around_pyramids(handout.sheet.svg) == sheet_heading + endings[at]
-    expect words_around_pyramids(handout.key.svg) == key_heading + endings[at]
+    expect words_around_pyramids(handout.sheet.contents) == sheet_heading + endings[at]
+    expect words_around_pyramids(handout.key.contents) == key_heading + endings[at]
   }
 }
 

@@ -23,7 +23,7 @@ test "each page of a lesson is known under its own name, and under no other" (
   files = handouts.map(handout => handout.sheet) + handouts.map(handout => handout.key)
   for file in files {
     for other in files {
-      expect is_page(other.name, file.svg) == (other.name == file.name)
+      expect is_page(other.name, file.contents) == (other.name == file.name)
     }
   }
 }

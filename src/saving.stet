@@ -17,8 +17,8 @@ pub fn replace_pages(folder: Path, handouts: [Handout]) -> Int {
   for handout in handouts {
     // What's left under the key's name goes first, in case it's an old key that couldn't be read.
     io.remove("{folder}/{handout.key.name}")
-    io.save("{folder}/{handout.sheet.name}", handout.sheet.svg)
-    io.save("{folder}/{handout.key.name}", handout.key.svg)
+    io.save("{folder}/{handout.sheet.name}", handout.sheet.contents)
+    io.save("{folder}/{handout.key.name}", handout.key.contents)
     _ = removed.swap_remove(handout.sheet.name)
     _ = removed.swap_remove(handout.key.name)
   }

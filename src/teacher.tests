@@ -1,0 +1,68 @@
+// Marks a sheet and its key as a teacher would, from nothing but their SVG and the model.
+import ./layout { check_layout }
+import ./marking { follow_advice, follow_working }
+import ./model { all_bricks, brick_at, is_basis, method_for, numbers_in }
+import ./page { Paper }
+import ./pyramid { Rows }
+import ./reader { Drawn, labels_in, read_pyramids }
+
+table method_labeled(words: Str) -> Str? {
+  "Adding only"      => "adding"
+  "Working backward" => "backward"
+  "Using an unknown" => "unknown"
+  else               => none
+}
+
+pub fn methods_named_on(svg: Str) -> List<Text> {
+  labels_in(svg).filter_map(label => method_labeled(label.words).map(name => "{name}"))
+}
+
+// The sheet marks just the brick that its key calls x, if there is one. A pupil who follows the
+// advice from there comes to the key's equation, and to no other.
+fn check_advice(rows: Int, puzzle: Drawn, answer: Drawn) {
+  lines = answer.lines.map(line => line.words)
+  stuck_at = lines.find_where(line => line.starts_with("Stuck, so let ")) else {
+    expect puzzle.letters.is_empty()
+    return
+  }
+
+  letter = lines[stuck_at].trim_prefix("Stuck, so let ").trim_suffix(" = x.")
+  expect puzzle.letters.keys() == ["x"] and puzzle.letters["x"] == answer.letters[letter]
+
+  // The key names the two bricks beneath its equation, and has simplified it two lines later.
+  pair_at = lines.find_where(line => line.cut('=').0.has('+')) else panic("it has an equation")
+  left = answer.letters[lines[pair_at].cut(' ').0]
+  expect follow_advice(rows, puzzle.numbers, puzzle.letters["x"])
+    == [(brick_at(left.level + 1, left.place), copy lines[pair_at + 2])]
+}
+
+// A puzzle that passed, and the method that its clues call for.
+pub data Marked { bottom: List<Int>, top: Int, method: Text }
+
+pub fn mark_page(sheet: Str, key: Str, rows: Rows, paper: Paper) -> List<Marked> {
+  check_layout(sheet, paper)
+  check_layout(key, paper)
+  puzzles = read_pyramids(sheet)
+  answers = read_pyramids(key)
+  expect puzzles.size == answers.size
+  var marked = List<Marked>()
+  for at, answer in answers {
+    bottom = List.filled_by(rows, place => answer.numbers[brick_at(0, place)])
+    expect bottom.all(number => number >= 1)
+    expect answer.numbers == numbers_in(all_bricks(rows), bottom)
+
+    clues = puzzles[at].numbers
+    expect clues == numbers_in(clues.keys(), bottom) and is_basis(rows, clues.keys())
+    expect puzzles[at].shaded() == Set.of(clues.keys())
+    expect answer.shaded() == Set.of(clues.keys())
+    expect puzzles[at].lines.is_empty()
+    check_advice(rows, puzzles[at], answer)
+    expect follow_working(clues, answer.letters, answer.lines.map(line => line.words))
+      == answer.numbers
+
+    top = answer.numbers[brick_at(rows - 1, 0)]
+    marked.push(Marked { bottom, top, method: method_for(rows, clues.keys()) })
+  }
+
+  marked
+}
