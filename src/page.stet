@@ -144,7 +144,7 @@ fn widest(char: Char) -> Int {
 fn millimeters(tenths: Int) -> Text { "{tenths / 10}.{tenths % 10}mm" }
 
 // Without this, a browser prints on its own default paper, and the page may spill onto a second.
-fn print_style(paper: Paper) -> Html {
+pub fn print_style(paper: Paper) -> Html {
   match paper {
     :a4 => "<style>@page \{ size: A4; margin: 0 }</style>"
     :letter => "<style>@page \{ size: letter; margin: 0 }</style>"

@@ -95,3 +95,8 @@ pub fn words_around_pyramids(svg: Str) -> List<Text> {
   parts = svg.split_text("</g>").map(part => part.cut_text("<g class=\"pyramid\">").0)
   parts.flat_map(part => labels_in(part).map(label => label.words))
 }
+
+// The pages of a class file, in order.
+pub fn pages_in(html: Str) -> List<Text> {
+  html.split_text("<svg ").list()[1..].map(rest => "<svg {rest.cut_text("</svg>\n").0}</svg>\n")
+}

@@ -1,0 +1,119 @@
+import ./page { Paper, theme }
+import ./pyramid { max_rows, min_rows }
+import ./reader { labels_in, pages_in, read_pyramids, words_around_pyramids }
+import ./solver { Method }
+import ./teacher { mark_page, methods_named_on }
+
+// The names go down the alphabet, so that list order isn't sorted order.
+fn class_of(levels: [Method]) -> List<Pupil> {
+  List.filled_by(levels.size, at => Pupil { name: "Pupil <{99 - at}>", level: levels[at] })
+}
+
+// Marks each pupil's pages against the key with their name, and then compares the pupils.
+fn mark(request: Request, pupils: [Pupil], pages_each: Int) {
+  Lesson { tops, handouts } = prepare(request, pupils)
+  [Handout { sheet: sheet_file, key: key_file }] = handouts else panic("there are two files")
+  expect sheet_file.name == "class.html" and key_file.name == "class-key.html"
+  expect request.tops.is_empty() or tops == request.tops
+  sheets = pages_in(sheet_file.contents)
+  keys = pages_in(key_file.contents)
+  expect sheets.size == pupils.size * pages_each and keys.size == sheets.size
+  expect pages_for_each(request.rows, tops) == pages_each
+
+  var bottoms = List.filled(tops.size, Set<List<Int>>())
+  for place, pupil in pupils {
+    var question = 0
+    for number in 1..=pages_each {
+      at = place * pages_each + number - 1
+      expect methods_named_on(sheets[at]).is_empty()
+      expect methods_named_on(keys[at]) == [pupil.level.name]
+      expect keys[at].contains(theme(pupil.level).color)
+      around = [sheets[at], keys[at]].map(words_around_pyramids)
+      for words in around {
+        expect words.has(pupil.name) and words.last() == "Seed {request.seed} · page {number}"
+      }
+
+      for marked in mark_page(sheets[at], keys[at], request.rows, request.paper) {
+        expect marked.method == pupil.level.name and marked.top == tops[question]
+        expect around.all(words => words.has("{question + 1})"))
+        bottoms[question].add(marked.bottom)
+        question += 1
+      }
+    }
+
+    expect question == tops.size
+  }
+
+  expect bottoms.all(seen => seen.size == pupils.size)
+}
+
+type Levels = List<Method> where 1 <= it.size <= 3
+
+test "each pupil has their own fair puzzle, at their level, and the key for it" (
+  rows: Rows,
+  top: Top,
+  paper: Paper,
+  seed: Int,
+  levels: Levels,
+) {
+  mark(Request { tops: [max(top, roomy_top(rows))], rows, paper, seed }, class_of(levels), 1)
+}
+
+test "a pupil's pages come together, and are counted from 1" {
+  rows: Rows = each(min_rows..=max_rows)
+  tops: List<Top> = List.filled_by(7, at => roomy_top(rows) + at / 2)
+  pupils = class_of([:unknown, :adding, :backward, :adding])
+  mark(Request { tops, rows, paper: :a4, seed: 1 }, pupils, [2, 2, 4, 4, 7, 7][rows - min_rows])
+}
+
+test "a full class has room on the tightest top, however often it's asked for" {
+  levels = List.filled_by(40, at => Method.all[at % 3])
+  mark(Request { tops: [16, 16, 17], rows: 3, paper: :letter, seed: 5 }, class_of(levels), 1)
+}
+
+test "a top below the roomy top is refused, even for one pupil" {
+  rows: Rows = each(min_rows..=max_rows)
+  roomy: Top = [16, 32, 64, 128, 256, 512][rows - min_rows]
+  request = Request { tops: [roomy, roomy - 1], rows, paper: :a4, seed: 1 }
+  expect prepare(request, class_of([:adding])) fails NoRoomForClass { top, .. } and top == roomy - 1
+}
+
+test "tops are picked as for a lesson, and typing them in makes the same set" (
+  rows: Rows,
+  paper: Paper,
+  seed: Int,
+) {
+  request = Request { tops: [], rows, paper, seed }
+  pupils = class_of([:backward, :adding])
+  picked = prepare(request, pupils)
+  expect picked.tops == lesson.prepare(request).tops
+  expect prepare(Request { ..request, tops: picked.tops }, pupils) == picked
+}
+
+fn sheets_for(paper: Paper, seed: Int) -> Text {
+  request = Request { tops: [500, 600], rows: 4, paper, seed }
+  prepare(request, class_of(Method.all)).handouts[0].sheet.contents
+}
+
+test "the paper changes the pages' size, and not their puzzles" {
+  a4 = sheets_for(:a4, seed: 1)
+  letter = sheets_for(:letter, seed: 1)
+  expect a4.contains("@page \{ size: A4; margin: 0 }") and a4.count(`height="297.0mm"`) == 3
+  expect letter.contains("@page \{ size: letter; margin: 0 }")
+  expect letter.count(`height="279.4mm"`) == 3
+  expect read_pyramids(a4).map(drawn => drawn.numbers)
+    == read_pyramids(letter).map(drawn => drawn.numbers)
+}
+
+// So there's nowhere else for an answer to hide. The other tests read those words.
+test "apart from their words and their shading, the sheets are the same whatever the puzzles" {
+  outlines = [1, 2].map(seed => {
+    unshaded = sheets_for(:a4, seed).replace("#e6dff5", "#ffffff")
+
+    // Three pages have five lines and two numbered pyramids of four clues each. Two have an x.
+    expect labels_in(unshaded).size == 3 * (5 + 2 * (1 + 4)) + 2
+    unshaded.lines().filter(line => not line.starts_with("<text ")).join("\n")
+  })
+
+  expect outlines[0] == outlines[1]
+}
