@@ -52,11 +52,15 @@ const known_tags: List<Text> = [
 
 // Whether this is the page, from any run. One that a teacher has drawn on is their own.
 pub fn PageFile.is_drawn_in(self, svg: Str) -> Bool {
-  tags = svg.split('<').list()[1..].map(piece => without_values(piece.cut('>').0))
   svg.starts_with("<svg ")
     and svg.contains("\n<title>{@kind.title}: {theme(@method).label}</title>\n")
     and svg.ends_with(" · page {@number}</text>\n</svg>\n")
-    and tags.all(tag => known_tags.has(tag))
+    and has_only_known_tags(svg)
+}
+
+pub fn has_only_known_tags(svg: Str) -> Bool {
+  tags = svg.split('<').list()[1..].map(piece => without_values(piece.cut('>').0))
+  tags.all(tag => known_tags.has(tag))
 }
 
 fn without_values(tag: Str) -> Text {

@@ -1,12 +1,14 @@
 // Replaces the pages in a folder, which may hold a teacher's own files too.
 import io
+import ./class_file
 import ./lesson { Handout }
 import ./page_file { PageFile }
 
-// The fullest page is about 20 KB, so a file that's larger than this needn't be read.
+// The fullest page is about 20 KB, so an SVG file that's larger than this needn't be read.
 const max_page_bytes = 1_000_000
 
-// Returns how many old pages it removed, apart from those whose names it used again.
+// Returns how many old pages it removed, apart from those whose names it used again. A class file
+// counts as one.
 pub fn replace_pages(folder: Path, handouts: [Handout]) -> Int {
   // So a run that stops partway never leaves pages of two runs.
   claim before io.save(_, _, _) { clear_out(folder) returned _ }
@@ -33,9 +35,8 @@ fn clear_out(folder: Path) -> Set<Text> {
 
   var removed = Set<Text>()
   for name in io.list_names(folder) {
-    file = PageFile.named(name) else continue
     path: Path = "{folder}/{name}"
-    if not is_old_page(path, file) { continue }
+    if not is_old_page(path, name) { continue }
     io.remove(path, durable: false)
     removed.add(name)
   }
@@ -46,13 +47,25 @@ fn clear_out(folder: Path) -> Set<Text> {
 
 // A link isn't a page, wherever it leads. If the disk fails, so does this, since the file may be
 // one.
-fn is_old_page(path: Path, file: PageFile) -> Bool {
-  svg = {
-    if io.stat_no_follow(path)?.kind != :file { return false }
-    io.read_text(path, max_bytes: max_page_bytes)
+fn is_old_page(path: Path, name: Str) -> Bool {
+  {
+    if PageFile.named(name) is some(file) {
+      is_plain_file(path) and file.is_drawn_in(io.read_text(path, max_bytes: max_page_bytes))
+    } else if class_file.named(name) is some(kind) {
+      // A class file can be any size, so it's read whole only if it begins like one.
+      is_plain_file(path)
+        and begins_with(path, class_file.opening(kind).text())
+        and class_file.is_bound_in(kind, io.read_text(path))
+    } else {
+      false
+    }
   } catch io.Error { reason: :denied | :missing | :too_large | :not_utf8, .. } {
-    return false
+    false
   }
+}
 
-  file.is_drawn_in(svg)
+fn is_plain_file(path: Path) -> Bool { io.stat_no_follow(path)?.kind == :file }
+
+fn begins_with(path: Path, opening: [u8]) -> Bool {
+  io.open(path).read_exact(0, opening.size) is some(start) and start == opening
 }

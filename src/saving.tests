@@ -1,5 +1,7 @@
 import file_details
 import system { FakeDisk }
+import ./class_list { Pupil }
+import ./class_set
 import ./lesson { Request }
 import ./maker { Top }
 
@@ -14,8 +16,28 @@ fn handouts_for(pages: Size, seed: Int) -> List<Handout> {
 const long_lesson = handouts_for(2, seed: 1)
 const short_lesson = handouts_for(1, seed: 2)
 
+fn class_of(size: Size, tops: List<Top>, seed: Int) -> List<Handout> {
+  pupils = List.filled_by(size, at => Pupil { name: "Pupil {at}", level: :adding })
+  class_set.prepare(Request { tops, rows: 4, paper: :a4, seed }, pupils).handouts
+}
+
+const old_class = class_of(2, [100], seed: 1)
+const new_class = class_of(1, [100], seed: 2)
+
+// Every other pairing than two lessons. The old run has seed 1, and the new one seed 2.
+fn old_and_new(pairing: Int) -> ([Handout], [Handout]) {
+  match pairing {
+    0 => (old_class, short_lesson)
+    1 => (long_lesson, new_class)
+    else => (old_class, new_class)
+  }
+}
+
 fn count_pages_of(seed: Int) -> Int {
-  Fs.files.count((path, svg) => path.ends_with(".svg") and svg.contains(">Seed {seed} "))
+  Fs.files.count(
+    (path, page) => (path.ends_with(".svg") or path.ends_with(".html"))
+      and page.contains(">Seed {seed} ")
+  )
 }
 
 test "a file that can't be read stays, and the run goes on" {
@@ -69,4 +91,60 @@ test "it works on a disk that can't sync a folder" {
   Fs.can_sync_folders = false
   _ = replace_pages("sheets", long_lesson)
   expect replace_pages("sheets", short_lesson) == 6
+}
+
+test "either kind of run clears out the other, and a class file counts as one page" {
+  _ = replace_pages("sheets", long_lesson)
+  expect replace_pages("sheets", old_class) == 12
+  expect replace_pages("sheets", new_class) == 0
+  expect io.list_names("sheets") == ["class-key.html", "class.html"]
+  expect count_pages_of(seed: 1) == 0
+  expect replace_pages("sheets", long_lesson) == 2
+  expect count_pages_of(seed: 2) == 0
+}
+
+test "that goes for a class file that's larger than any page" {
+  large = class_of(40, List.filled(20, 1000), seed: 1)
+  expect large[0].sheet.contents.size > max_page_bytes
+  _ = replace_pages("sheets", large)
+  expect replace_pages("sheets", short_lesson) == 2
+  expect count_pages_of(seed: 1) == 0
+}
+
+test "a teacher's own class.html stays, until its name is needed" {
+  own = each("", "<!doctype html>\n<h1>7B</h1>\n".repeat(9), old_class[0].key.contents)
+  io.make_folders("sheets")
+  io.save("sheets/class.html", own)
+  expect replace_pages("sheets", short_lesson) == 0
+  expect io.read_text("sheets/class.html") == own
+  expect replace_pages("sheets", new_class) == 6
+  expect io.read_text("sheets/class.html") == new_class[0].sheet.contents
+}
+
+test "so does a link to a class file, or one that can't be read" {
+  _ = replace_pages("sheets", old_class)
+  io.rename("sheets/class.html", "sheets/kept.html")
+  file_details.make_symlink("kept.html", "sheets/class.html")
+  file_details.chmod("sheets/class-key.html", 0)
+  expect replace_pages("sheets", short_lesson) == 0
+  expect io.list_names("sheets").count(name => name.ends_with(".html")) == 3
+}
+
+test "one call that fails never leaves a class set beside another run" {
+  (before, after) = old_and_new(each(0..3))
+  _ = replace_pages("sheets", before)
+  calls = each(0..=150)
+  Fs.failing_calls = [calls]
+  _ = replace_pages("sheets", after) catch _ {}
+  expect count_pages_of(seed: 1) == 0 or count_pages_of(seed: 2) == 0
+  if calls == 150 { expect not Fs.failing_calls.is_empty() }  // So every call has had its turn.
+}
+
+test "nor does a power cut" {
+  (before, after) = old_and_new(each(0..3))
+  _ = replace_pages("sheets", before)
+  Disk.power_loss_after = each(0..30)
+  _ = replace_pages("sheets", after) catch _ {}
+  Disk.restart(each(0..10))
+  expect count_pages_of(seed: 1) == 0 or count_pages_of(seed: 2) == 0
 }
