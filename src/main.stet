@@ -2,11 +2,14 @@
 import cli
 import io
 import system
+import ./class_list { BadList, Pupil }
+import ./class_set { NoRoomForClass }
 import ./lesson { Request }
 import ./maker { Top, TopTooSmall, roomy_top }
 import ./page { Paper }
 import ./pyramid { Rows }
 import ./saving
+import ./solver { Method }
 
 // Makes three sheets of number pyramids: adding only, working backward and using an unknown. Each
 // has a worked key, and one pyramid for each TOP. With no TOP, it picks enough to fill a page.
@@ -16,10 +19,15 @@ data Options {
   out: cli.File?,      // the folder to save in (sheets by default)
   paper: Paper = :a4,  // the size of the page
   seed: Int?,          // repeats the puzzles of an earlier run
+  class: cli.File?,    // makes a named sheet for each pupil, from lines such as "Ada, backward"
 }
 
 Options is cli.Cli {
-  tops as "TOP", rows as "-r --rows", out as "-o --out FOLDER", paper as "--paper"
+  tops as "TOP",
+  rows as "-r --rows",
+  out as "-o --out FOLDER",
+  paper as "--paper",
+  class as "--class LIST"
 }
 
 // A fresh seed is short, so that it's easy to copy from a printed page.
@@ -32,15 +40,43 @@ fn report_too_small(problem: TopTooSmall) -> u8 {
   io.report(1, "pyramids: {system.unquoted_line(message)}")
 }
 
+fn report_no_room(problem: NoRoomForClass) -> u8 {
+  NoRoomForClass { top, rows } = problem
+  advice = "try a top of {roomy_top(rows)} or more"
+  message = "a top of {top} leaves no room for a class set with {rows} rows: {advice}"
+  io.report(1, "pyramids: {system.unquoted_line(message)}")
+}
+
+fn print_class(pupils: [Pupil], pages_each: Int) {
+  counts = Method.all.map(level => "{level.name} {pupils.count(pupil => pupil.level == level)}")
+  Console.print("Pupils: {pupils.size} ({counts.join(", ")})")
+  Console.print("Pages for each pupil: {pages_each}")
+}
+
 fn main() -> u8 {
   // A run that's refused removes nothing.
-  claim before saving.replace_pages(_, _) { lesson.prepare returned _ }
-  claim never uses files except [saving.replace_pages]
+  claim before saving.replace_pages(_, _) {
+    lesson.prepare returned _ or class_set.prepare returned _
+  }
+
+  claim never uses files except [io.read, saving.replace_pages]
 
   options = cli.read<Options>("pyramids") catch e { return cli.report(e) }
+  class = options.class.map(list => class_list.parse(io.read(list.path()))) catch e {
+    return match e {
+      BadList(problem) => io.report(2, "pyramids: {problem}")
+      io.Error(problem) => io.report(2, "pyramids: can't read the class list: {problem}")
+    }
+  }
+
   seed = options.seed else Random.below(fresh_seeds)
   request = Request { tops: options.tops, rows: options.rows, paper: options.paper, seed }
-  prepared = lesson.prepare(request) catch problem { return report_too_small(problem) }
+  prepared = match class {
+    none => lesson.prepare(request) catch problem { return report_too_small(problem) }
+    some(pupils) => class_set.prepare(request, pupils) catch problem {
+      return report_no_room(problem)
+    }
+  }
 
   folder: Path = if options.out is some(named) { named.path() } else { "sheets" }
   removed = saving.replace_pages(folder, prepared.handouts) catch e {
@@ -49,6 +85,10 @@ fn main() -> u8 {
 
   Console.print("Tops: {prepared.tops.map(top => "{top}").join(" ")}")
   Console.print("Seed: {seed}")
+  if class is some(pupils) {
+    print_class(pupils, class_set.pages_for_each(options.rows, prepared.tops))
+  }
+
   for handout in prepared.handouts {
     Console.print("{folder}/{handout.sheet.name}")
     Console.print("{folder}/{handout.key.name}")

@@ -2,7 +2,7 @@
 import server/scenarios { CommandResult, check_concurrent, read_file, run_command, set_disk_fault }
 import server/scenarios { main_host, power_loss, write_file }
 import ./model { brick_at }
-import ./reader { read_pyramids }
+import ./reader { pages_in, read_pyramids, words_around_pyramids }
 
 fn with_tool(scene: fn()) {
   scenarios.run(main, autostart: false, files: [("notes.txt", "")], scene)
@@ -281,5 +281,124 @@ test "a run counts only the old pages of its own folder whose names it doesn't u
     expect run_command("100 --paper letter --seed 4 -o week")
       == CommandResult { stdout: listing("100", 4, "week", 1) + "Old pages removed: 12\n" }
     for path in own_files { expect saved(path) == drawing }
+  })
+}
+
+// What a run prints when it saves a class set.
+fn class_listing(tops: Str, seed: Int, pupils: Str, pages: Int, folder: Str = "sheets") -> Text {
+  "Tops: {tops}\nSeed: {seed}\nPupils: {pupils}\nPages for each pupil: {pages}\n"
+    + "{folder}/class.html\n{folder}/class-key.html\n"
+}
+
+fn numbered_pupils(count: Size, level: Str) -> Text {
+  List.filled_by(count, at => "Pupil {at + 1}, {level}\n").join("")
+}
+
+test "a class list gets two files, on the tops that a lesson would have" with scenarios {
+  with_tool(() => {
+    write_file("7b.txt", "Ada Okafor, backward\nBen, adding\nChloe, unknown\nDev, backward\n")
+    expect run_command("--class 7b.txt --seed 1") == CommandResult {
+      stdout: class_listing("58 65 69 76", 1, "4 (adding 1, backward 2, unknown 1)", 1),
+    }
+
+    expect sheets_folder().keys().sorted() == ["sheets/class-key.html", "sheets/class.html"]
+    expect tops_on("sheets/class-key.html", 4)
+      == List.filled(4, [58, 65, 69, 76].list()).flat_map(tops => tops)
+    expect run_command("58 65 69 76 --class 7b.txt --seed 1 -o again").exit_code == 0
+    expect saved("again/class.html") == saved("sheets/class.html")
+  })
+}
+
+test "a spreadsheet's export works, with every option, from the folder that's saved in"
+    with scenarios {
+  longest = "Maximiliana Wolkowiak-Featherstonehaughé"
+  export = "\u{feff}Name,Level\r\n\"Okafor, Ada\",Backward\r\n\r\n  李明 , \"ADDING\" \r\n"
+    + "Tom & <Jo>,backward\r\n{longest},backward"
+  with_tool(() => {
+    write_file("week/7b.csv", export)
+    result = run_command("100 150 200 --rows 5 --paper letter --class week/7b.csv -o week --seed 3")
+    expect result == CommandResult {
+      stdout: class_listing("100 150 200", 3, "4 (adding 1, backward 3, unknown 0)", 2, "week"),
+    }
+
+    names = pages_in(saved("week/class.html")).map(page => words_around_pyramids(page)[0])
+    expect names.join("|")
+      == "Okafor, Ada|Okafor, Ada|李明|李明|Tom & <Jo>|Tom & <Jo>|{longest}|{longest}"
+    expect saved("week/class-key.html").contains(`@page { size: letter; margin: 0 }`)
+    expect saved("week/7b.csv") == export
+  })
+}
+
+test "a full class needs a roomy top, and takes turns in a folder with lessons" with scenarios {
+  tops = List.filled_by(18, at => "{16 + at}").join(" ")
+  full = "40 (adding 0, backward 0, unknown 40)"
+  with_tool(() => {
+    write_file("full.txt", numbered_pupils(40, "unknown"))
+    expect run_command("{tops} --rows 3 --class full.txt --seed 5")
+      == CommandResult { stdout: class_listing(tops, 5, full, 3) }
+
+    before = sheets_folder()
+    expect run_command("20 15 --rows 3 --class full.txt --seed 5") == CommandResult {
+      exit_code: 1,
+      stderr: "pyramids: a top of 15 leaves no room for a class set with 3 rows: try a top of 16 or more\n",
+    }
+
+    expect sheets_folder() == before
+    expect run_command("15 --rows 3 --seed 2")
+      == CommandResult { stdout: listing("15", 2, "sheets", 1) + "Old pages removed: 2\n" }
+    expect run_command("32 --class full.txt --seed 2")
+      == CommandResult { stdout: class_listing("32", 2, full, 1) + "Old pages removed: 6\n" }
+  })
+}
+
+test "a bad list exits with 2 before its tops are judged, and touches nothing" with scenarios {
+  (list, message): (Text, Str) = each(
+    (
+      "Ada, adding\n\nBen, unknown\n\"Ada\" , backward\nDev, hard\n",
+      "line 4 of the class list: an earlier pupil has the same name",
+    ),
+    (
+      "Name, Level\n{numbered_pupils(41, "adding")}",
+      "line 42 of the class list: a class has at most 40 pupils",
+    ),
+    ("Name, Level\n", "the class list has no pupils"),
+  )
+  with_tool(() => {
+    expect run_command("30 --rows 3").exit_code == 0
+    before = sheets_folder()
+    write_file("7b.txt", list)
+    for top in [100, 5] {
+      expect run_command("{top} --class 7b.txt")
+        == CommandResult { exit_code: 2, stderr: "pyramids: {message}\n" }
+    }
+
+    for unreadable in ["missing.txt", "sheets"] {
+      result = run_command("5 --class {unreadable}")
+      expect result.exit_code == 2 and result.stderr.contains("can't read the class list")
+    }
+
+    expect sheets_folder() == before
+  })
+}
+
+test "a class set and another run at once act as if one ran after the other" with scenarios {
+  other = each("30 --rows 3 --seed 2", "30 --rows 3 --class 7b.txt --seed 2")
+  with_tool(() => {
+    write_file("7b.txt", numbered_pupils(2, "adding"))
+    check_concurrent("20 --rows 3 --class 7b.txt --seed 1", other)
+  })
+}
+
+test "a run that's killed or loses power never leaves a class set beside another run"
+    with scenarios {
+  (first, second) = each(("--class 7b.txt", ""), ("", "--class 7b.txt"))
+  with_tool(() => {
+    write_file("7b.txt", numbered_pupils(2, "adding"))
+    expect run_command("30 --rows 3 --seed 1 {first}").exit_code == 0
+    _ = simulate(() => run_command("30 --rows 3 --seed 2 {second}"))
+    power_loss()
+    pages = sheets_folder().values()
+    expect pages.all(page => page.contains(">Seed 1 "))
+      or pages.all(page => page.contains(">Seed 2 "))
   })
 }
