@@ -67,3 +67,12 @@ test "a pupil's key that a teacher has cut out isn't taken for a lesson's page" 
   file = PageFile { method: :adding, kind: :key, number: 1 }
   expect not file.is_drawn_in(pages_in(sample.key.contents)[0])
 }
+
+// Never make these again: they stand for what's already in teachers' folders.
+const earlier_sheets: [u8] = embed "earlier_pages/class.html"
+const earlier_keys: [u8] = embed "earlier_pages/class-key.html"
+
+test "the files of the first release that made class sets are known" {
+  expect is_class_file("class.html", earlier_sheets)
+  expect is_class_file("class-key.html", earlier_keys)
+}

@@ -32,3 +32,19 @@ touch "week/$(printf 'caf\351').svg"
 "$PROGRAM" --out week 100 > printed
 [ "$(tail -n 1 printed)" = 'Old pages removed: 594' ]
 [ "$(ls week | wc -l)" -eq 8 ]
+
+# A full class at the level with the longest search, on the tightest top that a class can have.
+seq 40 | sed 's/.*/Pupil &, unknown/' > full.txt
+"$PROGRAM" --rows 8 --out week --class full.txt 512 > printed
+[ "$(tail -n 1 printed)" = 'Old pages removed: 6' ]
+[ "$(grep -c '^<svg ' week/class.html)" -eq 40 ]
+
+# Class files of over 10 MB count as one old page each, and a pipe with one's name is left alone.
+"$PROGRAM" --rows 8 --out week --class full.txt $(seq 999976 1000000) > printed
+grep -qx 'Pages for each pupil: 25' printed
+[ "$(wc -c < week/class-key.html)" -gt 10000000 ]
+"$PROGRAM" --out week 100 > printed
+[ "$(tail -n 1 printed)" = 'Old pages removed: 2' ]
+mkfifo week/class.html
+"$PROGRAM" --out week 100 > printed
+[ -p week/class.html ]
