@@ -56,7 +56,9 @@ fn print_class(pupils: [Pupil], pages_each: Int) {
 fn main() -> u8 {
   // A run that's refused removes nothing.
   claim before saving.replace_pages(_, _) {
-    lesson.prepare returned _ or class_set.prepare returned _
+    (lesson.prepare returned _ or class_set.prepare returned _)
+      and io.read never failed
+      and class_list.parse never failed
   }
 
   claim never uses files except [io.read, saving.replace_pages]
