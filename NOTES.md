@@ -62,3 +62,4 @@
   a spreadsheet writes them.
 - A pupil's name is at the top right of each page, in place of the line to write it on. A long one
   is set in smaller type.
+- A list that's a link inside the output folder, and leads out of it, can't be read.

@@ -9,7 +9,8 @@ printable SVG sheets that share the same top numbers, for a mixed-ability class:
 | `backward.svg` | the top, and bricks below it | subtracts and adds |
 | `unknown.svg` | the top, and bricks that lead to a dead end | adds up from the brick marked x, and solves ax + b = c |
 
-Each has a worked key, such as `unknown-key.svg`. To print a page, open it in a browser.
+Each has a worked key, such as `unknown-key.svg`. To print a page, open it in a browser. It can also
+make a [class set](#a-class-set), with a named sheet for each pupil.
 
 ## Running it
 
@@ -37,8 +38,35 @@ room for a fair puzzle. Just above it, puzzles have many 1s and look alike. A ro
 | Smallest top | 6 | 11 | 24 | 42 | 89 | 163 |
 | Roomy top | 16 | 32 | 64 | 128 | 256 | 512 |
 
-It exits with 1 for a top that's too small, 2 for a bad option, and 3 if it can't remove an old
-page or save a new one.
+It exits with 1 for a top that's too small, 2 for a bad option or class list, and 3 if it can't
+remove an old page or save a new one.
+
+## A class set
+
+    tmp/main --class 7b.txt           # works with tops, and with every other option
+
+The list has 1 to 40 pupils, one to a line. The level follows the last comma, in any letter case.
+
+    Ada Okafor, backward
+    Ben, adding
+    Chloe, unknown
+
+A spreadsheet's export works too, if it's saved as CSV in UTF-8, with or without a heading such as
+`Name,Level`. A name has 1 to 40 characters, none of them a control character, and no two names are
+exactly alike. If a list is refused, the message gives its first bad line.
+
+Each pupil gets one puzzle for each top, at their level, and no two have the same pyramid for the
+same question. That takes room, so every top has to be at least the roomy top. It saves two files,
+which each print in one go from a browser, in list order:
+
+| File | What it holds |
+|-|-|
+| `class.html` | the named sheets, all headed "Number pyramids" and in one color |
+| `class-key.html` | the named keys, with each pupil's level |
+
+To make a set again, keep its list as well as its seed, since adding, moving or changing the level of
+one pupil can change everyone's puzzles. Either kind of run clears out the other's files, and a
+class file counts as one old page.
 
 ## How it works
 
@@ -46,7 +74,8 @@ Each brick is a combination of the bottom row. src/elimination.stet goes through
 random order, and keeps each that isn't a combination of those before it. src/solver.stet then works
 the puzzle as a pupil would, which gives both its label and its key. src/puzzle.stet holds the rules
 that every puzzle has to meet. Where fair puzzles are too rare to find at random, src/tight.stet has
-a pattern of clues that always works.
+a pattern of clues that always works. A class can use up most of a top's pyramids, so where the
+random ones are all taken, src/maker.stet goes through that pattern's pyramids in order.
 
 ## What's proved
 
@@ -58,6 +87,11 @@ always finishes without a panic.
 - Every brick is a positive whole number, and the sum of the two beneath it.
 - The revealed bricks determine every other brick: no second pyramid fits them.
 - The three versions of a question are three different pyramids.
+- No two pupils in a class set have the same pyramid for the same question.
+- Each pupil has one puzzle for each top, at their level. Each of their sheets is given their name,
+  and each key is given the same name and puzzles as its sheet.
+- A class list that's accepted has 1 to 40 pupils, with no two names alike. Reading the right names
+  and levels from it is only tested.
 - A page is only given puzzles that earn its version's label:
   - "Adding only" can be finished by adding.
   - "Working backward" can be finished by adding and subtracting, but by no order of additions alone.
@@ -71,29 +105,36 @@ always finishes without a panic.
   A pupil who adds and subtracts until stuck, in any order, finds it still empty, and has every
   number that's needed to add up from it to the solution's equation.
 - The tops that it picks are different, rising, and from the roomy top to three times that.
-- A top is refused as too small if it's below the smallest top, and never otherwise.
-- A run that's refused touches no file.
+- A top is refused as too small if it's below the smallest top, or for a class the roomy top, and
+  never otherwise.
+- A run that's refused changes no file.
 - No page is saved until the folder has been cleared out, with no removal failing. Clearing out
   removes only files that were found to be old pages. Finding them is only tested.
 
 **Checked on every run,** with a proof that the check can't be skipped
 - No revealed brick follows from the others. For each, the program builds a second pyramid of
   positive whole numbers that agrees with all the clues but that one.
-- The three versions have the top that was asked for.
+- The three versions, and every pupil's puzzles, have the top that was asked for.
 
 **Only tested**
 - The pages show those puzzles in order, with the right label and advice, the clues shaded, and no
   answers on a pupil's sheet. The tests read the SVG back, and mark it against a separate model.
+- A class's files have every pupil's pages, in list order, with the name as written. The sheets have
+  no level's label or color, and nothing hidden. `slow/print.sh` prints both files in Chromium, and
+  checks that each page takes one side of the paper.
 - The x is drawn in the brick that the printed key calls x, with room left for the number. A pupil
   who follows the advice from there comes to the printed equation, and to no other.
 - The key prints the solution faithfully. The tests follow each printed line from the clues alone.
 - Numbers fit their bricks, and no text runs into other text or off the paper. This goes by Arial's
-  widths, and not by a real browser.
+  widths, and not by a real browser. A name fits if its letters are on average no wider than an
+  emoji.
 - The search keeps to the preferences in NOTES.md, such as not repeating a bottom row.
-- The elimination is right, and every top that's accepted gets its puzzles.
+- The elimination is right, and every top that's accepted gets its puzzles. At the roomy top of
+  every height, each level has enough pyramids for 40 pupils without any luck.
 - No top below the smallest has three fair puzzles. `stet run slow/smallest_tops.stet` tries every
   pattern of clues that shows the top.
-- The same tops and seed make the same pages, whether the tops were picked or typed.
-- A failed save, a kill, a power cut, or two runs at once, never leaves pages of two runs. After a
-  save that stops partway, run it again: the folder may hold only part of a lesson.
+- The same tops, seed and any list make the same pages, whether the tops were picked or typed.
+- A failed save, a kill, a power cut, or two runs at once, never leaves pages of two runs, of
+  either kind. After a save that stops partway, run it again: the folder may hold only part of a
+  lesson, or a class's sheets without their keys.
 - Old pages are told from a teacher's own files, all of them are removed, and the count is right.
