@@ -64,8 +64,8 @@ which each print in one go from a browser, in list order:
 | `class.html` | the named sheets, all headed "Number pyramids" and in one color |
 | `class-key.html` | the named keys, with each pupil's level |
 
-To make a set again, keep its list as well as its seed, since adding, moving or changing the level of
-one pupil can change everyone's puzzles. Either kind of run clears out the other's files, and a
+To make a set again, keep its list as well as its seed, since adding, moving or changing the level
+of one pupil can change everyone's puzzles. Either kind of run clears out the other's files, and a
 class file counts as one old page.
 
 ## How it works
