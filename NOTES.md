@@ -1,9 +1,9 @@
 # Notes
 
 ## Open questions
-- What's a "character" of a name? Taken as a Unicode code point, with names compared just as they're
-  written. So an accent that's stored apart from its letter counts toward the 40, and `Zoë` stored
-  each way is two pupils, as `Ada` and `ada` are.
+- Should `Spare 1` always be the same level? Taken as no, since its number would then be a label
+  that tells a level, against rule 15. The seed shuffles the spares' levels, and the teacher reads
+  them from the keys.
 
 ## Rules that must always hold
 1. Every brick is a positive whole number, and the sum of the two beneath it.
@@ -17,7 +17,7 @@
 6. Every line of a key is true, and uses only what's revealed or already worked out.
 7. A pupil's sheet shows the clues and none of the answers, and its key is for the same pyramids.
 8. A top is refused only if it has no fair puzzles, whatever the seed. For a class, it's refused
-   only if it's below the roomy top, whatever the list and the seed.
+   only if it's below the roomy top, whatever the list and the seed, with or without spares.
 9. The same rows, tops, seed and any class list give the same puzzles, whether the tops were picked
    or typed.
 10. A pupil who adds and subtracts until stuck, and then adds up from the brick marked x, always
@@ -26,9 +26,14 @@
     killed.
 12. A run never removes or changes a teacher's own file, unless it needs that file's name.
 13. No two pupils in a class set have the same pyramid for the same question, whatever their levels.
+    A spare counts as a pupil here, since whoever is handed it works beside the rest.
 14. Each pupil's puzzles are fair and at the level beside their name, and the key with their name is
     for those very puzzles.
 15. `class.html` holds no answers, even out of sight, and no label or color that tells a level.
+16. Asking for spares changes no pupil's puzzles or pages, even in a set from before there were
+    spares.
+17. There's one spare at each level. Its puzzles are fair and at that level, and the key with its
+    number is for those very puzzles.
 
 ## Other rules
 - The limits of 8 rows and a top of 1,000,000 are what stays legible on a page.
@@ -58,8 +63,14 @@
 - A save that's killed may leave a hidden draft. It isn't counted as a page.
 - A class list is UTF-8. A spreadsheet's empty row, which is a lone comma, is a blank line. Tabs and
   other languages' spaces count as spaces around a name or a level.
+- A name's characters are Unicode code points, and names are compared just as they're written. So
+  an accent that's stored apart from its letter counts toward the 40, and `Zoë` stored each way is
+  two pupils, as `Ada` and `ada` are.
 - Quotes that are part of a name stay, as in `Robert "Bob"`. In a quoted name, two stand for one, as
   a spreadsheet writes them.
 - A pupil's name is at the top right of each page, in place of the line to write it on. A long one
   is set in smaller type.
+- A spare's number goes where a pupil's name does, above the line to write a name on.
+- If the list has a pupil called `Spare 1`, the spares skip that number, so that no two keys have
+  the same name.
 - A list that's a link inside the output folder, and leads out of it, can't be read.
