@@ -1,3 +1,5 @@
+import codec
+import sha256
 import ./page { Paper, theme }
 import ./pyramid { max_rows, min_rows }
 import ./reader { labels_in, pages_in, read_pyramids, words_around_pyramids }
@@ -116,4 +118,18 @@ test "apart from their words and their shading, the sheets are the same whatever
   })
 
   expect outlines[0] == outlines[1]
+}
+
+// A digest of every clue in the set, in order.
+fn fingerprint(rows: Rows, tops: [Top], class_size: Size) -> Text {
+  pupils = class_of(List.filled_by(class_size, at => Method.all[at % 3]))
+  sheets = prepare(Request { tops, rows, paper: :a4, seed: 1 }, pupils).handouts[0].sheet.contents
+  codec.hex(sha256.sha256("{read_pyramids(sheets).map(drawn => drawn.numbers)}")[..8])
+}
+
+// Never work these out again: they stand for sets that teachers printed before there were spares.
+test "a seed still gives the puzzles that it gave in the first release with class sets" {
+  expect fingerprint(4, [], 4) == "4fe906d5b5bbdd33"
+  expect fingerprint(3, [16, 16, 17], 40) == "3a0038b60239cdc2"
+  expect fingerprint(6, [128, 5000], 3) == "060d0b9220110dc0"
 }
