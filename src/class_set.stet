@@ -77,7 +77,7 @@ fn assign(edit search: Maker, tops: [Top], pupils: [Pupil]) -> List<Assignment> 
   claim cannot_copy(result)
 
   levels = pupils.map(pupil => pupil.level)
-  questions = tops.map(top => search.for_class(top, levels))
+  questions = tops.map(top => search.for_class(top, levels, []))
   List.filled_by(pupils.size, at => Assignment {
     pupil: pupils[at],
     puzzles: questions.map(puzzles => puzzles[at]),

@@ -15,6 +15,9 @@ pub const max_top = 1_000_000
 const shortlist_size = 20
 const max_attempts = 50_000
 
+// A full class, and a spare at each level.
+pub const max_sheets = max_pupils + Method.all.size
+
 pub type Top = Int where 1 <= it <= max_top
 
 pub data Versions { adding: Puzzle, backward: Puzzle, unknown: Puzzle }
@@ -99,18 +102,21 @@ pub fn Maker.versions(edit self, top: Top) -> Versions {
   Versions { adding, backward, unknown }
 }
 
-// One question for a whole class: a puzzle for each pupil, at that pupil's level.
-pub fn Maker.for_class(edit self, top: Top, levels: [Method]) -> List<Puzzle> {
-  require top >= roomy_top(@rows) and levels.size <= max_pupils
+// One question for a class: a puzzle for each sheet, at that sheet's level. `given` are the
+// pyramids that others in the class already have for it.
+pub fn Maker.for_class(edit self, top: Top, levels: [Method], given: [Pyramid]) -> List<Puzzle> {
+  require top >= roomy_top(@rows) and given.size + levels.size <= max_sheets
   claim result.size == levels.size and @rows == old @rows
   claim every at, puzzle in result { is_version(puzzle, @rows, top, levels[at]) }
   claim every at, puzzle in result {
     every earlier in 0..at { result[earlier].pyramid != puzzle.pyramid }
   }
 
+  claim every puzzle in result { not given.has(puzzle.pyramid) }
+
   var puzzles = List<Puzzle>()
   for level in levels {
-    taken = puzzles.map(puzzle => puzzle.pyramid)
+    taken = given + puzzles.map(puzzle => puzzle.pyramid)
     var shortlist = random_puzzles(edit @rng, @rows, top, level)
     shortlist.retain(puzzle => not taken.has(puzzle.pyramid))
     if shortlist.is_empty() { shortlist.push(first_free_puzzle(@rows, top, level, taken)) }
@@ -179,9 +185,9 @@ fn tight_puzzle(edit rng: random.Rng, rows: Rows, top: Top, method: Method) -> P
 
 // A class can use most of the pyramids that a top has, so this goes through them in order, and
 // leaves nothing to luck. Varying the first two numbers and the last is enough: with a roomy top,
-// that gives a full class their own at any one level, so the others can't have taken them all.
+// that gives each level `max_sheets` of them, so the others can't have taken them all.
 fn first_free_puzzle(rows: Rows, top: Top, method: Method, taken: [Pyramid]) -> Puzzle {
-  require top >= roomy_top(rows) and taken.size < max_pupils
+  require top >= roomy_top(rows) and taken.size < max_sheets
   claim is_version(result, rows, top, method) and not taken.has(result.pyramid)
 
   pattern = tight.pattern(rows, method)
@@ -202,7 +208,7 @@ fn first_free_puzzle(rows: Rows, top: Top, method: Method, taken: [Pyramid]) -> 
     }
   }
 
-  panic("a roomy top has a pyramid for every pupil")
+  panic("a roomy top has a pyramid for every sheet")
 }
 
 // Ranks fair puzzles, with the worst fault first.

@@ -201,7 +201,7 @@ test "each pupil gets a pyramid of their own, at their level" (
 ) {
   var maker = Maker.new(rows, seed)
   roomy = max(top, roomy_top(rows))
-  check_class(maker.for_class(roomy, levels), rows, roomy, levels)
+  check_class(maker.for_class(roomy, levels, []), rows, roomy, levels)
 }
 
 test "so does a full class of any mix, where there are only 49 pyramids" (
@@ -209,7 +209,7 @@ test "so does a full class of any mix, where there are only 49 pyramids" (
   seed: Int,
 ) {
   var maker = Maker.new(3, seed)
-  check_class(maker.for_class(16, levels), 3, 16, levels)
+  check_class(maker.for_class(16, levels, []), 3, 16, levels)
 }
 
 test "and a full class that's all at one level, time after time" {
@@ -217,21 +217,33 @@ test "and a full class that's all at one level, time after time" {
   levels = List.filled(40, each(Method.all))
   var maker = Maker.new(rows, seed: 1)
   for _ in 0..3 {
-    check_class(maker.for_class(roomy_top(rows), levels), rows, roomy_top(rows), levels)
+    check_class(maker.for_class(roomy_top(rows), levels, []), rows, roomy_top(rows), levels)
   }
 }
 
+test "three more still get their own, after a full class has taken 40 of the 49" (
+  mix: [Method; 40],
+  only_level: Method?,
+  seed: Int,
+) {
+  levels = mix.map(level => only_level else level)
+  var maker = Maker.new(3, seed)
+  puzzles = maker.for_class(16, levels, [])
+  more = maker.for_class(16, Method.all, puzzles.map(puzzle => puzzle.pyramid))
+  check_class(puzzles + more, 3, 16, levels + Method.all)
+}
+
 // A higher top has at least as many, since raising the last number keeps a puzzle fair.
-test "with no luck at all, each level has 40 pyramids at the roomy top of every height" {
+test "with no luck at all, each level has 43 pyramids at the roomy top of every height" {
   rows: Rows = each(min_rows..=max_rows)
   top: Top = each(roomy_top(rows), roomy_top(rows) + 1, max_top)
   method = each(Method.all)
   var taken = List<Pyramid>()
-  for _ in 0..40 {
+  for _ in 0..43 {
     puzzle = first_free_puzzle(rows, top, method, taken)
-    if taken.size is 0 | 39 { check_version(puzzle, rows, top, method) }
+    if taken.size is 0 | 39 | 42 { check_version(puzzle, rows, top, method) }
     taken.push(puzzle.pyramid)
   }
 
-  expect Set.of(taken.map(pyramid => copy pyramid.bottom())).size == 40
+  expect Set.of(taken.map(pyramid => copy pyramid.bottom())).size == 43
 }
