@@ -5,7 +5,7 @@ import ./class_list { Pupil, max_pupils }
 import ./key
 import ./lesson { File, Handout, Lesson, Request, choose_tops, grid_for }
 import ./maker { Maker, Top, is_version, roomy_top }
-import ./page { Grid, Page }
+import ./page { Grid, Owner, Page }
 import ./puzzle { Puzzle }
 import ./pyramid { Rows }
 import ./sheet
@@ -101,7 +101,7 @@ fn Stacks.add_pupil(edit self, request: Request, grid: Grid, assignment: Assignm
 
   // Each sheet has its pupil's name and level.
   claim before sheet.draw(page, _) {
-    page.pupil == assignment.pupil.name and page.method == assignment.pupil.level
+    page.owner == Owner.pupil(assignment.pupil.name) and page.method == assignment.pupil.level
   }
 
   // Each key has the same name and number as the sheet before it, and is for those very puzzles.
@@ -117,7 +117,7 @@ fn Stacks.add_pupil(edit self, request: Request, grid: Grid, assignment: Assignm
   var number = 0
   for on_page in puzzles.chunks(grid.size()) {
     number += 1
-    page = Page { paper, rows, grid, method: pupil.level, number, seed, pupil: pupil.name }
+    page = Page { paper, rows, grid, method: pupil.level, number, seed, owner: :pupil(pupil.name) }
     prove every puzzle in on_page { puzzles.has(puzzle) }
     @sheets.push(sheet.draw(page, on_page.map(puzzle => puzzle.question())))
     @keys.push(key.draw(page, on_page))

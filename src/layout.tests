@@ -142,7 +142,7 @@ test "a name is shown as written, and the longest fits, on a sheet and on its ke
   for name in longest + ["J", `Tom & <Jo> "O'Neil" &amp;`] {
     for paper in Paper.all {
       grid = Grid.fullest(rows, 100)
-      page = Page { paper, rows, grid, method, number: 1, seed: 0, pupil: name }
+      page = Page { paper, rows, grid, method, number: 1, seed: 0, owner: :pupil(name) }
       for svg in [sheet.draw(page, [puzzle.question()]), key.draw(page, [puzzle])] {
         check_layout(svg.text(), paper)
         expect words_around_pyramids(svg.text()).has(name)

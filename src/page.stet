@@ -51,6 +51,16 @@ pub fn Grid.for_only(self, count: Int) -> Grid {
   Grid { across, down: min(@down, count.ceil_div(across)) }
 }
 
+// Whose a page of a class set is. A spare is for whoever turns out to need it.
+pub type Owner = pupil(Text) | spare(Int)
+
+pub fn Owner.name(self) -> Text {
+  match self {
+    :pupil(name) => name
+    :spare(number) => "Spare {number}"
+  }
+}
+
 // Pages are numbered from 1. The seed is printed, so that a sheet can be matched with its key.
 pub data Page {
   paper: Paper,
@@ -59,7 +69,7 @@ pub data Page {
   method: Method,
   number: Int,
   seed: Int,
-  pupil: Text? = none,  // whose it is, in a class set
+  owner: Owner? = none,  // only in a class set
 }
 
 pub fn Page.heading(self) -> Area {
@@ -100,8 +110,8 @@ pub fn Page.finish(self, title: Str, look: Theme, heading: Html, cells: [Html]) 
   footer_style = Style { size: 26, color: gray, anchor: :end }
   parts.push(text(area.right(), @paper.height - margin, footer, footer_style))
 
-  // A pupil's page goes inside a class file, which has the title and the style for them all.
-  head: Html = if @pupil is none {
+  // A page with an owner goes inside a class file, which has the title and the style for them all.
+  head: Html = if @owner is none {
     "<title>{title}: {label}</title>\n{print_style(@paper)}\n"
   } else {
     ""
@@ -123,7 +133,7 @@ fn Page.top_line(self, title: Str?) -> Html {
     room -= title_width
   }
 
-  if @pupil is some(name) {
+  if @owner?.name() is some(name) {
     size = min(max_name_size, 100 * room / name.char_list().sum(widest))
     line.add(text(area.right(), area.y + 25, name, Style { size, anchor: :end }))
   }

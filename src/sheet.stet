@@ -29,13 +29,13 @@ pub fn draw(page: Page, questions: [Question]) -> Html {
 }
 
 fn look(page: Page) -> Theme {
-  if page.pupil is none { theme(page.method) } else { class_theme }
+  if page.owner is none { theme(page.method) } else { class_theme }
 }
 
 fn draw_heading(page: Page) -> Html {
   area = page.heading()
   rule_text = "Each brick is the sum of the two beneath it. Fill in the empty bricks."
-  name_line: Html = if page.pupil is none { draw_name_line(area) } else { "" }
+  name_line: Html = if page.owner is some(:pupil(_)) { "" } else { draw_name_line(area) }
   Html.join([
     name_line,
     text(area.x, area.y + 230, rule_text, Style { size: 40 }),

@@ -1,5 +1,5 @@
 import ./model { all_bricks, brick_at, numbers_in }
-import ./page { Grid }
+import ./page { Grid, Owner }
 import ./pyramid { Brick }
 import ./reader { labels_in, read_pyramids, words_around_pyramids }
 
@@ -26,7 +26,11 @@ test "a later page has its label and seed, and goes on numbering the pyramids" {
   expect words.has("Adding only") and words.has("3)") and words.has("Seed 7 · page 2")
 }
 
-test "a pupil's own sheet has their name, and no label or color that tells their level" {
+test "a class's sheet says whose it is, and has no label or color that tells its level" {
+  (owner, name_words) = each(
+    (Owner.pupil("Ada"), "Ada|Number pyramids"),
+    (Owner.spare(2), "Spare 2|Number pyramids|Name"),
+  )
   (method, shown) = each(
     (Method.adding, [brick_at(0, 0), brick_at(0, 1), brick_at(0, 2)]),
     (Method.backward, [brick_at(2, 0), brick_at(0, 0), brick_at(0, 1)]),
@@ -34,12 +38,23 @@ test "a pupil's own sheet has their name, and no label or color that tells their
   )
   unknown: Brick? = if method is :unknown { brick_at(0, 1) } else { none }
   question = Question { clues: numbers_in(shown, [3, 5, 4]), unknown }
-  svg = draw(Page { ..page_for(method, 2), pupil: "Ada" }, [question]).into_text()
+  svg = draw(Page { ..page_for(method, 2), owner }, [question]).into_text()
   rule_text = "Each brick is the sum of the two beneath it. Fill in the empty bricks."
   expect words_around_pyramids(svg).join("|")
-    == "Ada|Number pyramids|{rule_text}|{advice(method)}|3)|Seed 7 · page 2"
+    == "{name_words}|{rule_text}|{advice(method)}|3)|Seed 7 · page 2"
 
   colors = Set.of(svg.split('#').list()[1..].map(rest => "#{rest[..6]}"))
   expect colors.keys().sorted().join(" ") == "#1f2933 #5b3f9e #66717c #d3d8de #e6dff5 #ffffff"
   expect not svg.contains(theme(method).label)
+}
+
+test "a spare is laid out like a pupil's sheet, with a line to write a name on" {
+  question = unmarked(numbers_in(all_bricks(3)[..3], [3, 5, 4]))
+  [named, spare] = [Owner.pupil("Spare 1"), Owner.spare(1)].map(owner => {
+    draw(Page { ..page_for(:adding, 2), owner }, [question]).into_text()
+  }) else panic("there are two")
+
+  [word, line] = spare.lines().filter(tag => not named.contains(tag)) else panic("two more tags")
+  expect word.ends_with(">Name</text>") and line.starts_with("<line ")
+  expect spare.replace("{word}\n{line}\n", "") == named
 }
