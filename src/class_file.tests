@@ -32,6 +32,12 @@ test "each class file is known under its own name, and not under the other's" (
   check_known(set_for("A{pupil}", level, paper, seed))
 }
 
+test "so is each file of a set with spares" {
+  request = Request { tops: [1000, 2000, 3000], rows: 4, paper: :a4, seed: 1 }
+  pupils = [Pupil { name: "Ada", level: :adding }]
+  check_known(class_set.prepare(request, pupils, has_spares: true).handouts[0])
+}
+
 test "a name that looks like markup doesn't hide it" {
   pupil = each("<body>", "</svg>", `"><circle r="9"/>`, "a > b", `5" & 6'`, "Seed 1 · page 2")
   check_known(set_for(pupil, :backward, :a4, seed: -1))

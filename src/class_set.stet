@@ -1,5 +1,6 @@
-// Turns a teacher's request and class list into a sheet and a key for each pupil.
+// Turns a teacher's request and class list into a sheet and a key for each pupil, and any spares.
 import markup
+import random
 import ./class_file
 import ./class_list { Pupil, max_pupils }
 import ./key
@@ -9,16 +10,20 @@ import ./page { Grid, Owner, Page }
 import ./puzzle { Puzzle }
 import ./pyramid { Rows }
 import ./sheet
+import ./solver { Method }
 
 pub type NoRoomForClass { pub top: Top, pub rows: Rows }
 
-// A pupil, and their puzzle for each top.
-data Assignment { pupil: Pupil, puzzles: List<Puzzle> }
+// A place in the class, for a pupil on the list or for whoever is handed a spare.
+data Seat { owner: Owner, level: Method }
+
+// A seat, and its puzzle for each top.
+data Assignment { seat: Seat, puzzles: List<Puzzle> }
 
 // The pages so far. Each sheet is in the same place as its key.
 data Stacks { sheets: List<Html> = [], keys: List<Html> = [] }
 
-pub fn prepare(request: Request, pupils: [Pupil]) -> Lesson {
+pub fn prepare(request: Request, pupils: [Pupil], has_spares: Bool = false) -> Lesson {
   require pupils.size <= max_pupils
   claim fails == any top in request.tops { top < roomy_top(request.rows) }
   claim if succeeds and not request.tops.is_empty() { result.tops == request.tops }
@@ -36,8 +41,10 @@ pub fn prepare(request: Request, pupils: [Pupil]) -> Lesson {
 
   var search = Maker.new(rows, seed)
   tops = choose_tops(edit search, request)
-  assignments = assign(edit search, tops, pupils)
-  Stacks { sheets, keys } = draw_class(Request { ..request, tops }, pupils, assignments)
+  named = pupils.map(pupil => Seat { owner: :pupil(pupil.name), level: pupil.level })
+  spares: List<Seat> = if has_spares { spare_seats(pupils, seed) } else { [] }
+  assignments = assign_class(search, tops, named, spares)
+  Stacks { sheets, keys } = draw_class(Request { ..request, tops }, named + spares, assignments)
   handout = Handout {
     sheet: File { name: class_file.name(:sheet), contents: class_file.bind(:sheet, paper, sheets) },
     key: File { name: class_file.name(:key), contents: class_file.bind(:key, paper, keys) },
@@ -50,18 +57,35 @@ pub fn pages_for_each(rows: Rows, tops: [Top]) -> Int {
   tops.size.ceil_div(grid_for(rows, tops).size())
 }
 
-// Each pupil has one puzzle for each top, at the level beside their name.
-spec fn suits(assignments: [Assignment], pupils: [Pupil], rows: Rows, tops: [Top]) -> Bool {
-  assignments.size == pupils.size and every at, assignment in assignments {
-    assignment.pupil == pupils[at]
+// The levels are shuffled, or a class would soon learn which number is the easy one.
+fn spare_seats(pupils: [Pupil], seed: Int) -> List<Seat> {
+  var levels = Method.all.list(), rng = random.new(seed)
+  rng.shuffle(edit levels)
+
+  var seats = List<Seat>(), number = 0
+  for level in levels {
+    number += 1
+
+    // A teacher may have made their own spares, by adding such names to the list.
+    while pupils.any(pupil => pupil.name == Owner.spare(number).name()) { number += 1 }
+    seats.push(Seat { owner: :spare(number), level })
+  }
+
+  seats
+}
+
+// Each seat has one puzzle for each top, at its level.
+spec fn suits(assignments: [Assignment], seats: [Seat], rows: Rows, tops: [Top]) -> Bool {
+  assignments.size == seats.size and every at, assignment in assignments {
+    assignment.seat == seats[at]
       and assignment.puzzles.size == tops.size
       and every question, puzzle in assignment.puzzles {
-        is_version(puzzle, rows, tops[question], pupils[at].level)
+        is_version(puzzle, rows, tops[question], seats[at].level)
       }
   }
 }
 
-// No two pupils have the same pyramid for the same question.
+// No two seats have the same pyramid for the same question.
 spec fn cannot_copy(assignments: [Assignment]) -> Bool {
   every at, one in assignments {
     every other in assignments[..at] {
@@ -72,36 +96,60 @@ spec fn cannot_copy(assignments: [Assignment]) -> Bool {
   }
 }
 
-fn assign(edit search: Maker, tops: [Top], pupils: [Pupil]) -> List<Assignment> {
-  claim suits(result, pupils, old search.rows, tops)
+// The spares wait until every pupil has every puzzle, since each search changes those after it.
+fn assign_class(
+  take search: Maker,
+  tops: [Top],
+  named: [Seat],
+  spares: [Seat],
+) -> List<Assignment> {
+  claim suits(result, named + spares, old search.rows, tops)
   claim cannot_copy(result)
 
-  levels = pupils.map(pupil => pupil.level)
-  questions = tops.map(top => search.for_class(top, levels, []))
-  List.filled_by(pupils.size, at => Assignment {
-    pupil: pupils[at],
+  first = assign(edit search, tops, named, [])
+  first + assign(edit search, tops, spares, first)
+}
+
+// `earlier` are those in the class who already have their puzzles.
+fn assign(
+  edit search: Maker,
+  tops: [Top],
+  seats: [Seat],
+  earlier: [Assignment],
+) -> List<Assignment> {
+  claim suits(result, seats, old search.rows, tops)
+  claim if cannot_copy(earlier) { cannot_copy(earlier + result) }
+
+  levels = seats.map(seat => seat.level)
+  questions = List.filled_by(tops.size, question => {
+    given = earlier.map(other => other.puzzles[question].pyramid)
+    search.for_class(tops[question], levels, given)
+  })
+
+  List.filled_by(seats.size, at => Assignment {
+    seat: seats[at],
     puzzles: questions.map(puzzles => puzzles[at]),
   })
 }
 
-fn draw_class(request: Request, pupils: [Pupil], assignments: [Assignment]) -> Stacks {
-  proved require suits(assignments, pupils, request.rows, request.tops)
+fn draw_class(request: Request, seats: [Seat], assignments: [Assignment]) -> Stacks {
+  proved require suits(assignments, seats, request.rows, request.tops)
   proved require cannot_copy(assignments)
 
   grid = grid_for(request.rows, request.tops)
   var stacks = Stacks {}
-  for assignment in assignments { stacks.add_pupil(request, grid, assignment) }
+  for assignment in assignments { stacks.add_seat(request, grid, assignment) }
   stacks
 }
 
-fn Stacks.add_pupil(edit self, request: Request, grid: Grid, assignment: Assignment) {
+fn Stacks.add_seat(edit self, request: Request, grid: Grid, assignment: Assignment) {
   proved require every puzzle in assignment.puzzles {
-    puzzle.pyramid.rows == request.rows and puzzle.solution.method() == assignment.pupil.level
+    puzzle.pyramid.rows == request.rows and puzzle.solution.method() == assignment.seat.level
   }
 
-  // Each sheet has its pupil's name and level.
+  // Each sheet has its seat's owner and level.
   claim before sheet.draw(page, _) {
-    page.owner == Owner.pupil(assignment.pupil.name) and page.method == assignment.pupil.level
+    page.owner == assignment.seat.owner and page.method == assignment.seat.level
   }
 
   // Each key has the same name and number as the sheet before it, and is for those very puzzles.
@@ -113,11 +161,11 @@ fn Stacks.add_pupil(edit self, request: Request, grid: Grid, assignment: Assignm
   }
 
   Request { rows, paper, seed, .. } = request
-  Assignment { pupil, puzzles } = assignment
+  Assignment { seat, puzzles } = assignment
   var number = 0
   for on_page in puzzles.chunks(grid.size()) {
     number += 1
-    page = Page { paper, rows, grid, method: pupil.level, number, seed, owner: :pupil(pupil.name) }
+    page = Page { paper, rows, grid, method: seat.level, number, seed, owner: seat.owner }
     prove every puzzle in on_page { puzzles.has(puzzle) }
     @sheets.push(sheet.draw(page, on_page.map(puzzle => puzzle.question())))
     @keys.push(key.draw(page, on_page))

@@ -3,7 +3,6 @@ import sha256
 import ./page { Paper, theme }
 import ./pyramid { max_rows, min_rows }
 import ./reader { labels_in, pages_in, read_pyramids, words_around_pyramids }
-import ./solver { Method }
 import ./teacher { mark_page, methods_named_on }
 
 // The names go down the alphabet, so that list order isn't sorted order.
@@ -11,14 +10,31 @@ fn class_of(levels: [Method]) -> List<Pupil> {
   List.filled_by(levels.size, at => Pupil { name: "Pupil <{99 - at}>", level: levels[at] })
 }
 
-// Marks each pupil's pages against the key with their name, and then compares the pupils.
-fn mark(request: Request, pupils: [Pupil], pages_each: Int) {
-  Lesson { tops, handouts } = prepare(request, pupils)
+// The spares, as a teacher finds them from the keys that follow the pupils'.
+fn spares_in(keys: [Text], pages_each: Int) -> List<Pupil> {
+  spares = List.filled_by(3, at => {
+    [named] = methods_named_on(keys[at * pages_each]) else panic("a key has one level")
+    Pupil { name: "Spare {at + 1}", level: Method.from_name(named) else panic("it's a level") }
+  })
+
+  expect Set.of(spares.map(spare => spare.level)).size == 3
+  spares
+}
+
+// Marks each pupil's pages against the key with their name, and then compares the pupils. Whoever
+// is handed a spare is marked as one of them.
+fn mark(request: Request, listed: [Pupil], pages_each: Int, has_spares: Bool = false) {
+  Lesson { tops, handouts } = prepare(request, listed, has_spares)
   [Handout { sheet: sheet_file, key: key_file }] = handouts else panic("there are two files")
   expect sheet_file.name == "class.html" and key_file.name == "class-key.html"
   expect request.tops.is_empty() or tops == request.tops
   sheets = pages_in(sheet_file.contents)
   keys = pages_in(key_file.contents)
+  var pupils = copy listed
+  if has_spares {
+    pupils += spares_in(keys[listed.size * pages_each..], pages_each)
+  }
+
   expect sheets.size == pupils.size * pages_each and keys.size == sheets.size
   expect pages_for_each(request.rows, tops) == pages_each
 
@@ -31,6 +47,7 @@ fn mark(request: Request, pupils: [Pupil], pages_each: Int) {
       expect methods_named_on(keys[at]) == [pupil.level.name]
       expect keys[at].contains(theme(pupil.level).color)
       around = [sheets[at], keys[at]].map(words_around_pyramids)
+      expect around[0].has("Name") == (place >= listed.size)
       for words in around {
         expect words.has(pupil.name) and words.last() == "Seed {request.seed} · page {number}"
       }
@@ -132,4 +149,71 @@ test "a seed still gives the puzzles that it gave in the first release with clas
   expect fingerprint(4, [], 4) == "4fe906d5b5bbdd33"
   expect fingerprint(3, [16, 16, 17], 40) == "3a0038b60239cdc2"
   expect fingerprint(6, [128, 5000], 3) == "060d0b9220110dc0"
+}
+
+test "there's a fair spare at each level, with pyramids of its own and the key for them" (
+  rows: Rows,
+  top: Top,
+  paper: Paper,
+  seed: Int,
+  level: Method,
+) {
+  request = Request { tops: [max(top, roomy_top(rows))], rows, paper, seed }
+  mark(request, class_of([level]), 1, has_spares: true)
+}
+
+test "a spare's pages come together, and are counted from 1" {
+  request = Request { tops: [64, 65, 64, 900, 66], rows: 5, paper: each(Paper.all), seed: 1 }
+  mark(request, class_of([:unknown, :adding]), 3, has_spares: true)
+}
+
+test "a full class leaves room for the spares on the tightest top" {
+  mix = List.filled_by(40, at => Method.all[at % 3])
+  levels = each(mix, List.filled(40, each(Method.all)))
+  request = Request { tops: [16, 16, 17], rows: 3, paper: :a4, seed: 5 }
+  mark(request, class_of(levels), 1, has_spares: true)
+}
+
+// Each file is as it was, up to the end of the last pupil's pages.
+fn check_pupils_unchanged(request: Request, pupils: [Pupil]) {
+  plain = prepare(request, pupils)
+  spared = prepare(request, pupils, has_spares: true)
+  expect spared.tops == plain.tops
+  (before, after) = (plain.handouts[0], spared.handouts[0])
+  expect after.sheet.contents.starts_with(before.sheet.contents.trim_suffix("</body>\n"))
+  expect after.key.contents.starts_with(before.key.contents.trim_suffix("</body>\n"))
+}
+
+type FewTops = List<Top> where it.size <= 3
+
+test "asking for spares changes no pupil's pages" (
+  rows: Rows,
+  tops: FewTops,
+  paper: Paper,
+  seed: Int,
+  levels: Levels,
+) {
+  roomy: List<Top> = tops.map(top => max(top, roomy_top(rows)))
+  check_pupils_unchanged(Request { tops: roomy, rows, paper, seed }, class_of(levels))
+}
+
+test "nor does it in a full class, where pyramids are scarce" {
+  request = Request { tops: List.filled(7, 16), rows: 3, paper: :a4, seed: 5 }
+  check_pupils_unchanged(request, class_of(List.filled(40, each(Method.all))))
+}
+
+test "a spare's number doesn't tell its level" {
+  orders = List.filled_by(50, seed => spare_seats([], seed).map(seat => seat.level))
+  expect Set.of(orders).size == 6
+}
+
+test "the spares skip a number that's a pupil's name" {
+  pupils = ["Spare 3", "Spare 1", "Spare 4", "Spare 20"].map(name => Pupil { name, level: :adding })
+  request = Request { tops: [100], rows: 3, paper: :a4, seed: 1 }
+  Handout { sheet, key } = prepare(request, pupils, has_spares: true).handouts[0]
+  for file in [sheet, key] {
+    names = pages_in(file.contents).flat_map(words_around_pyramids)
+    expect names.filter(words => words.starts_with("Spare ")).join("|")
+      == "Spare 3|Spare 1|Spare 4|Spare 20|Spare 2|Spare 5|Spare 6"
+  }
 }
