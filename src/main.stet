@@ -20,7 +20,8 @@ data Options {
   paper: Paper = :a4,  // the size of the page
   seed: Int?,          // repeats the puzzles of an earlier run
   class: cli.File?,    // makes a named sheet for each pupil, from lines such as "Ada, backward"
-}
+  spares: Bool,        // adds a spare sheet at each level to a class set
+} where class is not none or not spares, "--spares needs --class"
 
 Options is cli.Cli {
   tops as "TOP",
@@ -47,9 +48,10 @@ fn report_no_room(problem: NoRoomForClass) -> u8 {
   io.report(1, "pyramids: {system.unquoted_line(message)}")
 }
 
-fn print_class(pupils: [Pupil], pages_each: Int) {
+fn print_class(pupils: [Pupil], has_spares: Bool, pages_each: Int) {
   counts = Method.all.map(level => "{level.name} {pupils.count(pupil => pupil.level == level)}")
   Console.print("Pupils: {pupils.size} ({counts.join(", ")})")
+  if has_spares { Console.print("Spares: {Method.all.size}") }
   Console.print("Pages for each pupil: {pages_each}")
 }
 
@@ -75,7 +77,7 @@ fn main() -> u8 {
   request = Request { tops: options.tops, rows: options.rows, paper: options.paper, seed }
   prepared = match class {
     none => lesson.prepare(request) catch problem { return report_too_small(problem) }
-    some(pupils) => class_set.prepare(request, pupils) catch problem {
+    some(pupils) => class_set.prepare(request, pupils, options.spares) catch problem {
       return report_no_room(problem)
     }
   }
@@ -88,7 +90,7 @@ fn main() -> u8 {
   Console.print("Tops: {prepared.tops.map(top => "{top}").join(" ")}")
   Console.print("Seed: {seed}")
   if class is some(pupils) {
-    print_class(pupils, class_set.pages_for_each(options.rows, prepared.tops))
+    print_class(pupils, options.spares, class_set.pages_for_each(options.rows, prepared.tops))
   }
 
   for handout in prepared.handouts {

@@ -402,3 +402,62 @@ test "a run that's killed or loses power never leaves a class set beside another
       or pages.all(page => page.contains(">Seed 2 "))
   })
 }
+
+// The first thing that each page of a class's sheets says.
+fn owners_in(path: Str) -> List<Text> {
+  pages_in(saved(path)).map(page => words_around_pyramids(page)[0])
+}
+
+test "running a set again with --spares only adds pages, which a later run clears out"
+    with scenarios {
+  pupils = "4 (adding 1, backward 2, unknown 1)"
+  with_tool(() => {
+    write_file("7b.txt", "Ada Okafor, backward\nBen, adding\nChloe, unknown\nDev, backward\n")
+    expect run_command("--class 7b.txt --seed 1")
+      == CommandResult { stdout: class_listing("58 65 69 76", 1, pupils, 1) }
+
+    printed = sheets_folder()
+    expect run_command("--class 7b.txt --seed 1 --spares")
+      == CommandResult { stdout: class_listing("58 65 69 76", 1, "{pupils}\nSpares: 3", 1) }
+    expect owners_in("sheets/class.html").join("|")
+      == "Ada Okafor|Ben|Chloe|Dev|Spare 1|Spare 2|Spare 3"
+    for path, html in printed { expect pages_in(saved(path))[..4] == pages_in(html) }
+
+    before = sheets_folder()
+    for top in [500, 5] {
+      expect run_command("{top} --spares")
+        == CommandResult { exit_code: 2, stderr: "pyramids: --spares needs --class (see --help)\n" }
+    }
+
+    expect sheets_folder() == before
+    expect run_command("500 --seed 4")
+      == CommandResult { stdout: listing("500", 4, "sheets", 1) + "Old pages removed: 2\n" }
+  })
+}
+
+test "--spares works with every option, and ahead of the tops" with scenarios {
+  pupils = "1 (adding 1, backward 0, unknown 0)\nSpares: 3"
+  options = "--rows 5 --paper letter --class one.txt -o week --seed 3"
+  with_tool(() => {
+    write_file("one.txt", "Ada, adding\n")
+    expect run_command("--spares 400 600 800 {options}")
+      == CommandResult { stdout: class_listing("400 600 800", 3, pupils, 2, "week") }
+    expect owners_in("week/class.html").join("|")
+      == "Ada|Ada|Spare 1|Spare 1|Spare 2|Spare 2|Spare 3|Spare 3"
+  })
+}
+
+test "spares don't count as pupils, in a full list or an empty one" with scenarios {
+  levels = ["backward", "backward", "unknown", "adding"]
+  pupils = "40 (adding 10, backward 20, unknown 10)\nSpares: 3"
+  with_tool(() => {
+    write_file("full.txt", List.filled_by(40, at => "Pupil {at + 1}, {levels[at % 4]}\n").join(""))
+    expect run_command("5000 --rows 6 --class full.txt --spares --seed 8")
+      == CommandResult { stdout: class_listing("5000", 8, pupils, 1) }
+    expect owners_in("sheets/class.html").size == 43
+
+    write_file("empty.txt", "Name, Level\n")
+    expect run_command("100 --class empty.txt --spares")
+      == CommandResult { exit_code: 2, stderr: "pyramids: the class list has no pupils\n" }
+  })
+}
