@@ -34,6 +34,19 @@ pub fn prepare(request: Request, pupils: [Pupil], has_spares: Bool = false) -> L
       }
   }
 
+  // The pupils come first, in list order, and then the spares if they were asked for.
+  claim before draw_class(_, seats, _) {
+    seats.size >= pupils.size
+      and (every at, pupil in pupils {
+        seats[at].owner == Owner.pupil(pupil.name) and seats[at].level == pupil.level
+      })
+      and if has_spares {
+        are_spares(seats[pupils.size..], pupils)
+      } else {
+        seats.size == pupils.size
+      }
+  }
+
   Request { rows, paper, seed, .. } = request
   for top in request.tops {
     if top < roomy_top(rows) { fail NoRoomForClass { top, rows } }
@@ -57,8 +70,23 @@ pub fn pages_for_each(rows: Rows, tops: [Top]) -> Int {
   tops.size.ceil_div(grid_for(rows, tops).size())
 }
 
+// There's one at each level, with a number of its own that's not a pupil's name.
+spec fn are_spares(seats: [Seat], pupils: [Pupil]) -> Bool {
+  seats.size == 3
+    and (every level: Method {
+      any seat in seats { seat.level == level }
+    })
+    and every at, seat in seats {
+      seat.owner is :spare(_)
+        and (every other in seats[..at] { other.owner != seat.owner })
+        and every pupil in pupils { pupil.name != seat.owner.name() }
+    }
+}
+
 // The levels are shuffled, or a class would soon learn which number is the easy one.
 fn spare_seats(pupils: [Pupil], seed: Int) -> List<Seat> {
+  claim are_spares(result, pupils)
+
   var levels = Method.all.list(), rng = random.new(seed)
   rng.shuffle(edit levels)
 
@@ -106,8 +134,16 @@ fn assign_class(
   claim suits(result, named + spares, old search.rows, tops)
   claim cannot_copy(result)
 
+  // Asking for spares changes no pupil's puzzles.
+  claim identical(result[..named.size], assign_alone(old search, tops, named)[..])
+
   first = assign(edit search, tops, named, [])
   first + assign(edit search, tops, spares, first)
+}
+
+// What the pupils would get if there were no such thing as a spare. Only the claim above uses it.
+fn assign_alone(take search: Maker, tops: [Top], named: [Seat]) -> List<Assignment> {
+  assign(edit search, tops, named, [])
 }
 
 // `earlier` are those in the class who already have their puzzles.
@@ -117,14 +153,34 @@ fn assign(
   seats: [Seat],
   earlier: [Assignment],
 ) -> List<Assignment> {
+  require every other in earlier { other.puzzles.size == tops.size }
   claim suits(result, seats, old search.rows, tops)
-  claim if cannot_copy(earlier) { cannot_copy(earlier + result) }
+  claim cannot_copy(result)
+  claim every one in result {
+    every other in earlier {
+      every question in 0..tops.size {
+        one.puzzles[question].pyramid != other.puzzles[question].pyramid
+      }
+    }
+  }
 
   levels = seats.map(seat => seat.level)
   questions = List.filled_by(tops.size, question => {
     given = earlier.map(other => other.puzzles[question].pyramid)
-    search.for_class(tops[question], levels, given)
+    puzzles = search.for_class(tops[question], levels, given)
+    prove every at, other in earlier { given[at] == other.puzzles[question].pyramid }
+    prove every puzzle in puzzles {
+      every other in earlier { puzzle.pyramid != other.puzzles[question].pyramid }
+    }
+
+    puzzles
   })
+
+  prove every question, puzzles in questions {
+    every puzzle in puzzles {
+      every other in earlier { puzzle.pyramid != other.puzzles[question].pyramid }
+    }
+  }
 
   List.filled_by(seats.size, at => Assignment {
     seat: seats[at],
