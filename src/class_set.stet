@@ -168,19 +168,12 @@ fn assign(
   questions = List.filled_by(tops.size, question => {
     given = earlier.map(other => other.puzzles[question].pyramid)
     puzzles = search.for_class(tops[question], levels, given)
-    prove every at, other in earlier { given[at] == other.puzzles[question].pyramid }
     prove every puzzle in puzzles {
       every other in earlier { puzzle.pyramid != other.puzzles[question].pyramid }
     }
 
     puzzles
   })
-
-  prove every question, puzzles in questions {
-    every puzzle in puzzles {
-      every other in earlier { puzzle.pyramid != other.puzzles[question].pyramid }
-    }
-  }
 
   List.filled_by(seats.size, at => Assignment {
     seat: seats[at],
