@@ -153,7 +153,7 @@ fn assign(
   seats: [Seat],
   earlier: [Assignment],
 ) -> List<Assignment> {
-  require every other in earlier { other.puzzles.size == tops.size }
+  proved require every other in earlier { other.puzzles.size == tops.size }
   claim suits(result, seats, old search.rows, tops)
   claim cannot_copy(result)
   claim every one in result {
