@@ -9,14 +9,15 @@ seq 40 | sed 's/.*/Pupil &, unknown/' > "$folder/list.txt"
 
 # Takes the program, the paper, and its width and height in points as a pattern.
 check_paper() {
-  "$1" 50 60 70 80 90 --paper "$2" --class "$folder/list.txt" --out "$folder/$2" > /dev/null
+  "$1" 50 60 70 80 90 --paper "$2" --class "$folder/list.txt" --spares --out "$folder/$2" \
+    > /dev/null
   for file in class class-key; do
     pdf="$folder/$2/$file.pdf"
     chromium --headless --no-sandbox --user-data-dir="$folder/profile" --print-to-pdf="$pdf" \
       "file://$folder/$2/$file.html" > /dev/null 2>&1
-    [ "$(grep -ac '/Type /Page$' "$pdf")" -eq 80 ]
-    [ "$(grep -acE "/MediaBox \[0 0 $3\]" "$pdf")" -eq 80 ]
-    echo "$file.html is 80 sides of $2"
+    [ "$(grep -ac '/Type /Page$' "$pdf")" -eq 86 ]
+    [ "$(grep -acE "/MediaBox \[0 0 $3\]" "$pdf")" -eq 86 ]
+    echo "$file.html is 86 sides of $2"
   done
 }
 

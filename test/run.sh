@@ -39,8 +39,17 @@ seq 40 | sed 's/.*/Pupil &, unknown/' > full.txt
 [ "$(tail -n 1 printed)" = 'Old pages removed: 6' ]
 [ "$(grep -c '^<svg ' week/class.html)" -eq 40 ]
 
+# Its spares come after those same pages.
+seed=$(sed -n 's/^Seed: //p' printed)
+"$PROGRAM" --rows 8 --out spared --class full.txt 512 --spares --seed "$seed" > printed
+for file in class.html class-key.html; do
+  [ "$(grep -c '^<svg ' "spared/$file")" -eq 43 ]
+  sed '$d' "week/$file" > pupils
+  head -n "$(wc -l < pupils)" "spared/$file" | cmp - pupils
+done
+
 # Class files of over 10 MB count as one old page each, and a pipe with one's name is left alone.
-"$PROGRAM" --rows 8 --out week --class full.txt $(seq 999976 1000000) > printed
+"$PROGRAM" --rows 8 --out week --class full.txt --spares $(seq 999976 1000000) > printed
 grep -qx 'Pages for each pupil: 25' printed
 [ "$(wc -c < week/class-key.html)" -gt 10000000 ]
 "$PROGRAM" --out week 100 > printed
