@@ -68,6 +68,20 @@ To make a set again, keep its list as well as its seed, since adding, moving or 
 of one pupil can change everyone's puzzles. Either kind of run clears out the other's files, and a
 class file counts as one old page.
 
+### Spare sheets
+
+    tmp/main --class 7b.txt --spares
+
+This adds three spare sheets, one at each level, for a new pupil or a change of level on the day.
+They follow the last pupil in both files, and don't count toward the 40. Each has a number, as in
+`Spare 1`, a line to write a name on, and pyramids that nobody else has for the same question.
+
+To pick one out, look at the last keys: each gives a spare's number and its level. The order changes
+with the seed, so that the class can't learn which number is the easy one.
+
+If the set is already printed, run the same command again with its `--seed` and `--spares`, and
+print only the new pages. For 30 pupils with 2 pages each, those start at page 61 of each file.
+
 ## How it works
 
 Each brick is a combination of the bottom row. src/elimination.stet goes through the bricks in a
@@ -87,9 +101,13 @@ always finishes without a panic.
 - Every brick is a positive whole number, and the sum of the two beneath it.
 - The revealed bricks determine every other brick: no second pyramid fits them.
 - The three versions of a question are three different pyramids.
-- No two pupils in a class set have the same pyramid for the same question.
+- No two pupils or spares in a class set have the same pyramid for the same question.
 - Each pupil has one puzzle for each top, at their level. Each of their sheets is given their name,
   and each key is given the same name and puzzles as its sheet.
+- So it is for each spare. There's one at each level, after the pupils, with a number of its own
+  that isn't a pupil's name.
+- The search gives the pupils the same puzzles with spares as without. That it starts from the same
+  tops and seed, and that their pages come out the same, is only tested.
 - A class list that's accepted has 1 to 40 pupils, with no two names alike. Reading the right names
   and levels from it is only tested.
 - A page is only given puzzles that earn its version's label:
@@ -114,7 +132,7 @@ always finishes without a panic.
 **Checked on every run,** with a proof that the check can't be skipped
 - No revealed brick follows from the others. For each, the program builds a second pyramid of
   positive whole numbers that agrees with all the clues but that one.
-- The three versions, and every pupil's puzzles, have the top that was asked for.
+- The three versions, and every pupil's and spare's puzzles, have the top that was asked for.
 
 **Only tested**
 - The pages show those puzzles in order, with the right label and advice, the clues shaded, and no
@@ -122,6 +140,9 @@ always finishes without a panic.
 - A class's files have every pupil's pages, in list order, with the name as written. The sheets have
   no level's label or color, and nothing hidden. `slow/print.sh` prints both files in Chromium, and
   checks that each page takes one side of the paper.
+- With spares, both files are the same byte for byte up to the end of the last pupil's pages. Each
+  spare's pages and keys show its number, and count from 1. Three sample sets still get the puzzles
+  that they had before there were spares.
 - The x is drawn in the brick that the printed key calls x, with room left for the number. A pupil
   who follows the advice from there comes to the printed equation, and to no other.
 - The key prints the solution faithfully. The tests follow each printed line from the clues alone.
@@ -130,7 +151,7 @@ always finishes without a panic.
   emoji.
 - The search keeps to the preferences in NOTES.md, such as not repeating a bottom row.
 - The elimination is right, and every top that's accepted gets its puzzles. At the roomy top of
-  every height, each level has enough pyramids for 40 pupils without any luck.
+  every height, each level has enough pyramids for 40 pupils and 3 spares without any luck.
 - No top below the smallest has three fair puzzles. `stet run slow/smallest_tops.stet` tries every
   pattern of clues that shows the top.
 - The same tops, seed and any list make the same pages, whether the tops were picked or typed.
