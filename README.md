@@ -93,41 +93,40 @@ random ones are all taken, src/maker.stet goes through that pattern's pyramids i
 
 ## What's proved
 
-The proofs about puzzles hold for every one that the program makes, and stop where it's handed over
-to be drawn. They don't say that each puzzle lands in the right place on a page, or that a run
-always finishes without a panic.
+The proofs cover every puzzle that the program makes, and who it's chosen for. Putting the puzzles
+on pages is only tested: no proof says that each one is printed, on the right pupil's sheet and as
+the right question. Nor is it proved that a run always finishes without a crash.
 
 **Proved**
 - Every brick is a positive whole number, and the sum of the two beneath it.
 - The revealed bricks determine every other brick: no second pyramid fits them.
 - The three versions of a question are three different pyramids.
-- No two pupils or spares in a class set have the same pyramid for the same question.
-- Each pupil has one puzzle for each top, at their level. Each of their sheets is given their name,
-  and each key is given the same name and puzzles as its sheet.
-- So it is for each spare. There's one at each level, after the pupils, with a number of its own
-  that isn't a pupil's name.
-- The search gives the pupils the same puzzles with spares as without. That it starts from the same
-  tops and seed, and that their pages come out the same, is only tested.
-- A class list that's accepted has 1 to 40 pupils, with no two names alike. Reading the right names
-  and levels from it is only tested.
+- In a class set, one puzzle is chosen for each pupil or spare and each top, at their level. No two
+  of them get the same pyramid for the same question.
+- Each key in a class set is made from the same name and puzzles as its sheet.
+- There's one spare at each level. Each has a number of its own, and never a pupil's name.
+- Asking for spares changes no pupil's puzzles, as long as the search starts from the same tops and
+  seed. That it does is only tested.
+- A class list that's accepted has 1 to 40 pupils, with no two names exactly alike. Accepting a good
+  list, and reading the right names and levels from it, is only tested.
 - A page is only given puzzles that earn its version's label:
   - "Adding only" can be finished by adding.
   - "Working backward" can be finished by adding and subtracting, but by no order of additions alone.
   - "Using an unknown" can't be finished by any order of additions and subtractions.
-- The solution has the right number for every brick. Each addition and subtraction in it, each pair
-  of terms that it adds and its value of x are true of the pyramid.
-- The solution uses only what's revealed or already worked out. Each step fills an empty brick from
-  two known ones that touch it, each term is built from the two bricks beneath it, and x comes from
-  an equation at a known brick. Every brick that isn't a clue is found in one of those ways.
-- Every puzzle for "Using an unknown" has a brick to mark, and no other does. It's the solution's x.
-  A pupil who adds and subtracts until stuck, in any order, finds it still empty, and has every
-  number that's needed to add up from it to the solution's equation.
+- The solution that a key is written from has the right number for every brick. Its additions,
+  subtractions, sums with x in them and value of x are all true.
+- That solution finds every empty brick, and each step uses only what's revealed or already worked
+  out.
+- Every "Using an unknown" puzzle has a brick to mark x, and no other puzzle does. A pupil who adds
+  and subtracts until stuck, in any order, finds that brick still empty, and can add up from it to
+  the solution's equation.
 - The tops that it picks are different, rising, and from the roomy top to three times that.
 - A top is refused as too small if it's below the smallest top, or for a class the roomy top, and
   never otherwise.
 - A run that's refused changes no file.
-- No page is saved until the folder has been cleared out, with no removal failing. Clearing out
-  removes only files that were found to be old pages. Finding them is only tested.
+- Clearing out removes only files that were found to be old pages. No page is saved before that's
+  done, or if a removal fails. Finding the old pages is only tested, and so is that saving the new
+  ones leaves your other files alone.
 
 **Checked on every run,** with a proof that the check can't be skipped
 - No revealed brick follows from the others. For each, the program builds a second pyramid of
@@ -137,9 +136,10 @@ always finishes without a panic.
 **Only tested**
 - The pages show those puzzles in order, with the right label and advice, the clues shaded, and no
   answers on a pupil's sheet. The tests read the SVG back, and mark it against a separate model.
-- A class's files have every pupil's pages, in list order, with the name as written. The sheets have
-  no level's label or color, and nothing hidden. `slow/print.sh` prints both files in Chromium, and
-  checks that each page takes one side of the paper.
+- A class's files have every pupil's pages in list order, and then any spares'. Each has its own
+  puzzles, and the name as written. The sheets have no level's label or color, and nothing hidden.
+  `slow/print.sh` prints both files in Chromium, and checks that each page takes one side of the
+  paper.
 - With spares, both files are the same byte for byte up to the end of the last pupil's pages. Each
   spare's pages and keys show its number, and count from 1. Three sample sets still get the puzzles
   that they had before there were spares.
