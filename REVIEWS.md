@@ -61,3 +61,85 @@ These look deliberate, or are named in README.md or NOTES.md, but could hurt a t
   differs by level, on a spare too.
 - **Should a line with two pupils be refused?** `Ada, adding, Ben, unknown` makes one sheet, for
   `Ada, adding, Ben`, since the level follows the last comma.
+
+## 2027-01-07, a second review, at f0401ca
+
+Four more small bugs, and bug 1 reaches further than was seen. The puzzles' fairness and the keys'
+working weren't checked again. Bugs 1 and 2 are still open.
+
+### What was tried
+- Files and folders that are unreadable or write-protected, a folder with a page's name, hard links,
+  and about 40 ways to name the folder or the list.
+- 998 saves with one system call made to fail, as on a full or failing disk. None mixed two runs,
+  crashed, or exited with 0 and the wrong pages.
+- Four earlier builds, with 40 lessons each. Today's program makes the same puzzles from their
+  seeds, and clears out all of their pages.
+- Every top from the smallest to the roomy one, at every height. Each got three different pyramids
+  with that top, in half a second at most.
+- 1,167 odd names from a CSV library, read back from the sheets, and other shapes of export.
+- The widest names and right-to-left ones, measured in Chromium, and a key of 430 pages printed.
+
+### Bugs
+To see bugs 3 and 4 as root, put `setpriv --bounding-set=-dac_override,-dac_read_search,-fowner`
+before `tmp/main`, so that file modes apply.
+
+**3. A run that saves nothing still deletes the teacher's own, write-protected key.**
+
+    echo 'Ada, adding' > list.txt
+    tmp/main --class list.txt --seed 1
+    echo '<p>My notes</p>' | tee -a sheets/class.html >> sheets/class-key.html
+    chmod a-w sheets/class*.html
+    tmp/main --class list.txt --seed 2
+
+- Right answer: both files are replaced, or both stay. They've been added to, so they're the
+  teacher's own. Rule 12 gives up such a file only for its name, and this run never uses the name.
+- What it did: it exits with 3, and says only `"sheets/class.html": access is denied`, as if the
+  protection had held. But `class-key.html` is gone, notes and all, with nothing in its place. A
+  full disk loses it too, with no file protected.
+
+**4. An unreadable old sheet whose name is needed stops the run, and leaves two lessons mixed.**
+
+    tmp/main 100 --seed 1
+    chmod 000 sheets/backward.svg
+    tmp/main 100 --seed 2
+
+- Right answer: six pages of seed 2. The README says that a file that can't be read stays "unless a
+  new page needs the name", and rule 11 forbids pages of two runs even after a failed save. An
+  unreadable `backward-key.svg` is replaced.
+- What it did: it exits with 3, and leaves `adding.svg` and its key from seed 2, beside
+  `backward.svg` from seed 1. Running it again, as the README advises, fails in the same way.
+
+**5. A Hebrew or Arabic name that ends in a period or an apostrophe is shown in the wrong order.**
+The list is this line, which is "Noa K.", a first name and an initial:
+
+    נועה כ., adding
+
+- Right answer: the period follows the initial, at the left end. The class set's ticket says that a
+  name may be in any language, and that every page shows it as written.
+- What it did: in Chromium, the sheet and the key have the period at the right end, so the name
+  reads as ".Noa K". The same happens to the name below, which is "George", and whose last
+  apostrophe is part of its spelling. An Arabic name with an initial does it too.
+
+      ג'ורג'
+
+**6. An output folder that ends in `/.` is refused.** Run `tmp/main 100 --out week/.`
+
+- Right answer: the pages are saved in `week`, as they are with `week/`, `week/./` or `.` itself.
+- What it did: it exits with 3, and says `"(an invalid path, such as one with a name that's empty,
+  . or .., or contains a slash)": the path or the operation is invalid`. Nothing is lost.
+
+**Bug 1 also happens without `--class`, and on four rows,** with a top below the roomy one.
+`tmp/main --rows 3 10 10 10 10 10 10 --seed 2` gives `unknown.svg` the corners 5 and 1 in both
+questions 1 and 5, though 12 fair puzzles exist. `tmp/main 12 12 12 12 --seed 2` gives `adding.svg`
+the row 5, 1, 1, 1 twice, of 9 rows. About half of the seeds from 1 to 20 have such a repeat.
+
+### For the owner to decide
+- **Is a mirror image the same pyramid?** It counts as different, but has all the same answers, from
+  right to left. `tmp/main 20 --seed 2` gives the adding sheet 4, 3, 2, 1 and the backward one
+  1, 2, 3, 4. In a class of 30 with picked tops, each of 20 seeds had such pairs for the same
+  question: 1 to 11 of them on four rows, and 17 to 40 on three.
+- **Should an export with a third column be refused?** It's accepted, with the extra cell in the
+  name. A table that starts in column B heads a sheet `,Ada`. One with last term's level heads it
+  `Ada,adding`, for the class to see. Yet an empty last column, as in `Ada,adding,`, is refused.
+- **Should a key that was made private stay so?** After `chmod 600 sheets/class-key.html`, running
+  again with `--spares` left it readable by everyone, with each pupil's name and level.
