@@ -148,3 +148,16 @@ test "nor does a power cut" {
   Disk.restart(each(0..10))
   expect count_pages_of(seed: 1) == 0 or count_pages_of(seed: 2) == 0
 }
+
+test "a run that can't replace a teacher's own sheets leaves their own key too" {
+  _ = replace_pages("sheets", old_class)
+  for name in ["class.html", "class-key.html"] {
+    io.append_lines("sheets/{name}", "<p>My notes</p>\n")
+    file_details.chmod("sheets/{name}", 0o444)
+  }
+
+  before = copy Fs.files
+  expect replace_pages("sheets", new_class) fails io.Error { path: "sheets/class.html", .. }
+  expect Fs.files.has("sheets/class-key.html")
+  expect Fs.files == before
+}
