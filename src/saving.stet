@@ -13,6 +13,10 @@ pub fn replace_pages(folder: Path, handouts: [Handout]) -> Int {
   // So a run that stops partway never leaves pages of two runs.
   claim before io.save(_, _, _) { clear_out(folder) returned _ }
 
+  // Only an old page is removed. Any other file can go only by a save, which is all or nothing.
+  claim before io.remove(path, _) { is_old_page(path) returned true }
+  claim never uses files except [files.read, io.make_folders, io.lock, io.remove, io.sync, io.save]
+
   io.make_folders(folder)
   _lock = io.lock("{folder}/")
   var removed = clear_out(folder)

@@ -161,3 +161,41 @@ test "a run that can't replace a teacher's own sheets leaves their own key too" 
   expect Fs.files.has("sheets/class-key.html")
   expect Fs.files == before
 }
+
+// Puts a teacher's own files under the names of a sheet and its key, and then runs in some way that
+// may stop partway.
+fn check_own_files(run: fn([Handout])) {
+  (before, after) = old_and_new(each(0..2))
+  _ = replace_pages("sheets", before)
+  wanted = [after[0].sheet, after[0].key]
+  for file in wanted { io.save("sheets/{file.name}", "My notes") }
+  run(after)
+  for file in wanted {
+    held = Fs.files.get("sheets/{file.name}")?.utf8_lossy()
+    expect held == "My notes" or held == file.contents
+  }
+}
+
+test "a teacher's own file goes only when its new page arrives, whichever call fails" {
+  calls = each(0..=200)
+  check_own_files(handouts => {
+    Fs.failing_calls = [calls]
+    _ = replace_pages("sheets", handouts) catch _ {}
+    if calls == 200 { expect not Fs.failing_calls.is_empty() }  // So every call has had its turn.
+  })
+}
+
+test "or if the disk is full" {
+  check_own_files(handouts => {
+    Fs.fullness = each(:filling, :full)
+    expect replace_pages("sheets", handouts) fails io.Error { reason: :full, .. }
+  })
+}
+
+test "or whenever the power is cut" {
+  check_own_files(handouts => {
+    Disk.power_loss_after = each(0..30)
+    _ = replace_pages("sheets", handouts) catch _ {}
+    Disk.restart(each(0..10))
+  })
+}
