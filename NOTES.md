@@ -24,7 +24,8 @@
     reaches the equation in the key.
 11. The folder never holds pages of two runs, of either kind, even after a save that fails or is
     killed.
-12. A run never removes or changes a teacher's own file, unless it needs that file's name.
+12. A run never removes or changes a teacher's own file, except by putting a new page in its place.
+    That holds even if the disk is full or the run is killed.
 13. No two pupils in a class set have the same pyramid for the same question, whatever their levels.
     A spare counts as a pupil here, since whoever is handed it works beside the rest.
 14. Each pupil's puzzles are fair and at the level beside their name, and the key with their name is

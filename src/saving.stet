@@ -21,8 +21,6 @@ pub fn replace_pages(folder: Path, handouts: [Handout]) -> Int {
   _lock = io.lock("{folder}/")
   var removed = clear_out(folder)
   for handout in handouts {
-    // What's left under the key's name goes first, in case it's an old key that couldn't be read.
-    io.remove("{folder}/{handout.key.name}")
     io.save("{folder}/{handout.sheet.name}", handout.sheet.contents)
     io.save("{folder}/{handout.key.name}", handout.key.contents)
     _ = removed.swap_remove(handout.sheet.name)
@@ -34,7 +32,6 @@ pub fn replace_pages(folder: Path, handouts: [Handout]) -> Int {
 
 // Removes every page that an earlier run left, and returns their names.
 fn clear_out(folder: Path) -> Set<Text> {
-  claim before io.remove(path, _) { is_old_page(path) returned true }
   claim if succeeds { io.remove never failed }
 
   var removed = Set<Text>()
