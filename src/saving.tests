@@ -199,3 +199,10 @@ test "or whenever the power is cut" {
     Disk.restart(each(0..10))
   })
 }
+
+test "an unreadable sheet whose name is needed leaves the old lesson whole" {
+  _ = replace_pages("sheets", handouts_for(1, seed: 1))
+  file_details.chmod("sheets/backward.svg", 0)
+  expect replace_pages("sheets", short_lesson) fails io.Error { path: "sheets/backward.svg", .. }
+  expect count_pages_of(seed: 1) == 6 and count_pages_of(seed: 2) == 0
+}
