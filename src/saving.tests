@@ -2,7 +2,7 @@ import file_details
 import system { FakeDisk }
 import ./class_list { Pupil }
 import ./class_set
-import ./lesson { Request }
+import ./lesson { File, Request }
 import ./maker { Top }
 
 with Fs, Disk, FileInfo, FileControl = FakeDisk.new()
@@ -205,4 +205,67 @@ test "an unreadable sheet whose name is needed leaves the old lesson whole" {
   file_details.chmod("sheets/backward.svg", 0)
   expect replace_pages("sheets", short_lesson) fails io.Error { path: "sheets/backward.svg", .. }
   expect count_pages_of(seed: 1) == 6 and count_pages_of(seed: 2) == 0
+}
+
+// What may hold a name, and whether it blocks a run that needs that name.
+table Holder      | blocks: Bool {
+  nothing         | false
+  page            | false
+  protected_page  | false
+  own             | false
+  unreadable_page | true
+  unreadable_own  | true
+  write_only_own  | true
+  protected_own   | true
+  link_to_page    | true
+  broken_link     | true
+  empty_folder    | true
+  full_folder     | true
+  pipe            | true
+}
+
+// Puts this in the place of an old page.
+fn Holder.take_over(self, name: Str) {
+  path: Path = "sheets/{name}"
+  if self is not :page | :protected_page | :unreadable_page {
+    io.rename(path, "sheets/kept-{name}")
+  }
+
+  match self {
+    :nothing | :page | :protected_page | :unreadable_page => {}
+    :own | :unreadable_own | :write_only_own | :protected_own => io.save(path, "My notes")
+    :link_to_page => file_details.make_symlink("kept-{name}", path)
+    :broken_link => file_details.make_symlink("nowhere", path)
+    :empty_folder | :full_folder => io.make_folders(path)
+    :pipe => file_details.make_pipe(path, 0o644)
+  }
+
+  match self {
+    :protected_page | :protected_own => file_details.chmod(path, 0o444)
+    :unreadable_page | :unreadable_own => file_details.chmod(path, 0)
+    :write_only_own => file_details.chmod(path, 0o200)
+    :full_folder => io.save("{path}/notes.txt", "My notes")
+    else => {}
+  }
+}
+
+fn files_of(handouts: [Handout]) -> List<File> {
+  handouts.flat_map(handout => [handout.sheet, handout.key].list())
+}
+
+test "whatever holds a needed name, a run saves everything, or names it and changes nothing" {
+  (before, after) = each((long_lesson, short_lesson), (old_class, new_class))
+  wanted = files_of(after)
+  name = wanted[each(0..wanted.size)].name
+  holder = each(Holder.all)
+  _ = replace_pages("sheets", before)
+  holder.take_over(name)
+  if holder.blocks {
+    (names, contents) = (io.list_names("sheets"), copy Fs.files)
+    expect replace_pages("sheets", after) fails io.Error { path, .. } and path == "sheets/{name}"
+    expect io.list_names("sheets") == names and Fs.files == contents
+  } else {
+    _ = replace_pages("sheets", after)
+    for file in wanted { expect io.read_text("sheets/{file.name}") == file.contents }
+  }
 }
