@@ -57,8 +57,10 @@
 - A page or a class file that's been drawn on, or saved from a drawing program, is the teacher's
   own, and stays. One whose words or numbers were only retyped in a text editor is still a page, and
   is removed unless it's renamed.
-- A file that the run has no permission to read stays, and the run goes on. After a disk error on a
-  file with a page's name, the file stays, but the run exits with 3 and saves nothing.
+- A file that the run has no permission to read isn't a page. It stays, and the run goes on unless
+  it needs the name. After a disk error on a file with a page's name, the file stays, but the run
+  exits with 3 and saves nothing.
+- If several names are blocked, the message gives the first that the run would have saved.
 - If an old page can't be removed, the run exits with 3 and saves nothing. Other old pages may be
   gone by then.
 - A save that's killed may leave a hidden draft. It isn't counted as a page.

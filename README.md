@@ -27,8 +27,12 @@ If it picked the tops, you can leave them out again or type them all in, in orde
 
 Before it saves, a run removes the pages that earlier runs left in its folder. If it doesn't use all
 their names again, its last line counts the rest, as in `Old pages removed: 6`. To keep a page,
-rename it or move it to a subfolder. Your own files stay, and so does any that can't be read, unless
-a new page needs the name.
+rename it or move it to a subfolder: write-protecting it won't do. A file that can't be read stays,
+and one of your own goes only when a new page takes its place.
+
+A name that the run needs is blocked if it's held by a link, a folder or anything else but a plain
+file, by a file that it may not read, or by one of your own that it may not write. The run then
+names that file, and saves and removes nothing.
 
 A top can be up to 1,000,000. One below the smallest in this table is refused, since it leaves no
 room for a fair puzzle. Just above it, puzzles have many 1s and look alike. A roomy top has plenty.
@@ -38,8 +42,8 @@ room for a fair puzzle. Just above it, puzzles have many 1s and look alike. A ro
 | Smallest top | 6 | 11 | 24 | 42 | 89 | 163 |
 | Roomy top | 16 | 32 | 64 | 128 | 256 | 512 |
 
-It exits with 1 for a top that's too small, 2 for a bad option or class list, and 3 if it can't
-remove an old page or save a new one.
+It exits with 1 for a top that's too small, 2 for a bad option or class list, and 3 if a name is
+blocked, or it can't remove an old page or save a new one.
 
 ## A class set
 
@@ -124,9 +128,10 @@ the right question. Nor is it proved that a run always finishes without a crash.
 - A top is refused as too small if it's below the smallest top, or for a class the roomy top, and
   never otherwise.
 - A run that's refused changes no file.
-- Clearing out removes only files that were found to be old pages. No page is saved before that's
-  done, or if a removal fails. Finding the old pages is only tested, and so is that saving the new
-  ones leaves your other files alone.
+- A run removes only files that were found to be old pages. It clears them out only once the check
+  for blocked names has passed. No page is saved before that's done, or if a removal fails. Finding
+  the old pages and the blocked names is only tested, and so is that saving the new pages leaves
+  your other files alone.
 
 **Checked on every run,** with a proof that the check can't be skipped
 - No revealed brick follows from the others. For each, the program builds a second pyramid of
@@ -158,4 +163,6 @@ the right question. Nor is it proved that a run always finishes without a crash.
 - A failed save, a kill, a power cut, or two runs at once, never leaves pages of two runs, of
   either kind. After a save that stops partway, run it again: the folder may hold only part of a
   lesson, or a class's sheets without their keys.
+- After a failed save, a full disk, a kill or a power cut, your own file under a needed name is
+  either as it was, or replaced by the whole new page.
 - Old pages are told from a teacher's own files, all of them are removed, and the count is right.

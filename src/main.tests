@@ -461,3 +461,33 @@ test "spares don't count as pupils, in a full list or an empty one" with scenari
       == CommandResult { exit_code: 2, stderr: "pyramids: the class list has no pupils\n" }
   })
 }
+
+test "a folder blocks only the run that needs its name, and that run changes nothing"
+    with scenarios {
+  with_tool(() => {
+    write_file("sheets/class-key.html/notes.txt", "Friday\n")
+    write_file("7b.txt", "Ada, adding\n")
+    expect run_command("50 60 70 80 90 --seed 1")
+      == CommandResult { stdout: listing("50 60 70 80 90", 1, "sheets", 2) }
+
+    before = sheets_folder()
+    expect run_command("100 --class 7b.txt --seed 2") == CommandResult {
+      exit_code: 3,
+      stderr: "pyramids: \"sheets/class-key.html\": it's a folder\n",
+    }
+
+    expect sheets_folder() == before
+    expect run_command("12 12 12 12 --seed 2")
+      == CommandResult { stdout: listing("12 12 12 12", 2, "sheets", 1) + "Old pages removed: 6\n" }
+  })
+}
+
+test "a run that's killed leaves a teacher's own key, or the new one" with scenarios {
+  with_tool(() => {
+    expect run_command("30 --rows 3 --seed 2 -o whole").exit_code == 0
+    write_file("sheets/adding-key.svg", "My notes")
+    _ = simulate(() => run_command("30 --rows 3 --seed 2"))
+    held = read_file("sheets/adding-key.svg")
+    expect held == "My notes" or held == saved("whole/adding-key.svg")
+  })
+}

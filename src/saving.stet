@@ -15,10 +15,22 @@ pub fn replace_pages(folder: Path, handouts: [Handout]) -> Int {
 
   // Only an old page is removed. Any other file can go only by a save, which is all or nothing.
   claim before io.remove(path, _) { is_old_page(path) returned true }
-  claim never uses files except [files.read, io.make_folders, io.lock, io.remove, io.sync, io.save]
+  claim never uses files except [
+    files.read,
+    io.make_folders,
+    io.lock,
+    io.open_to_write,
+    io.remove,
+    io.sync,
+    io.save,
+  ]
+
+  // A blocked name stops the run before it changes anything.
+  claim before clear_out(_) { check_names(folder, handouts) returned _ }
 
   io.make_folders(folder)
   _lock = io.lock("{folder}/")
+  check_names(folder, handouts)
   var removed = clear_out(folder)
   for handout in handouts {
     io.save("{folder}/{handout.sheet.name}", handout.sheet.contents)
@@ -28,6 +40,32 @@ pub fn replace_pages(folder: Path, handouts: [Handout]) -> Int {
   }
 
   removed.size
+}
+
+fn check_names(folder: Path, handouts: [Handout]) {
+  for handout in handouts {
+    check_name(folder, handout.sheet.name)
+    check_name(folder, handout.key.name)
+  }
+}
+
+// Fails if the name is held by something that a run may not replace.
+fn check_name(folder: Path, name: Str) {
+  path: Path = "{folder}/{name}"
+  holder = io.stat_no_follow(path) else return
+  match holder.kind {
+    :file => {}
+    :folder => fail io.error(path, :is_folder)
+    :link => fail io.error(path, :link)
+    else => fail io.error(path, :not_file)
+  }
+
+  // Opening a file shows what's allowed, and changes nothing. An old page is removed and not
+  // written over, so it may be write-protected.
+  _ = io.open(path)
+  _ = io.open_to_write(path, create: false) catch e {
+    if not is_old_page(path, name) { fail e }
+  }
 }
 
 // Removes every page that an earlier run left, and returns their names.

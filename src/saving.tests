@@ -227,14 +227,12 @@ table Holder      | blocks: Bool {
 // Puts this in the place of an old page.
 fn Holder.take_over(self, name: Str) {
   path: Path = "sheets/{name}"
-  if self is not :page | :protected_page | :unreadable_page {
-    io.rename(path, "sheets/kept-{name}")
-  }
+  if self is not :page | :protected_page | :unreadable_page { io.rename(path, "sheets/kept") }
 
   match self {
     :nothing | :page | :protected_page | :unreadable_page => {}
     :own | :unreadable_own | :write_only_own | :protected_own => io.save(path, "My notes")
-    :link_to_page => file_details.make_symlink("kept-{name}", path)
+    :link_to_page => file_details.make_symlink("kept", path)
     :broken_link => file_details.make_symlink("nowhere", path)
     :empty_folder | :full_folder => io.make_folders(path)
     :pipe => file_details.make_pipe(path, 0o644)
