@@ -491,3 +491,28 @@ test "a run that's killed leaves a teacher's own key, or the new one" with scena
     expect held == "My notes" or held == saved("whole/adding-key.svg")
   })
 }
+
+fn count_different_pyramids(key: Str) -> Int {
+  bottoms = read_pyramids(key).map(drawn => {
+    rows = drawn.numbers.count((brick, _) => brick.level == 0)
+    List.filled_by(rows, place => drawn.numbers[brick_at(0, place)])
+  })
+
+  Set.of(bottoms).size
+}
+
+test "each pupil in a class of 30 gets six different pyramids from six tops of 20" with scenarios {
+  with_tool(() => {
+    write_file("list.txt", numbered_pupils(30, "adding"))
+    expect run_command("--rows 3 20 20 20 20 20 20 --class list.txt --seed 1").exit_code == 0
+    expect pages_in(saved("sheets/class-key.html")).map(key => count_different_pyramids(key))
+      == List.filled(30, 6)
+  })
+}
+
+test "the adding sheet gets four different pyramids from four tops of 12" with scenarios {
+  with_tool(() => {
+    expect run_command("12 12 12 12 --seed 2").exit_code == 0
+    expect count_different_pyramids(saved("sheets/adding-key.svg")) == 4
+  })
+}
