@@ -3,7 +3,7 @@ import sha256
 import ./page { Paper, theme }
 import ./pyramid { max_rows, min_rows }
 import ./reader { labels_in, pages_in, read_pyramids, words_around_pyramids }
-import ./teacher { mark_page, methods_named_on }
+import ./teacher { Marked, check_repeats, mark_page, methods_named_on }
 
 // The names go down the alphabet, so that list order isn't sorted order.
 fn class_of(levels: [Method]) -> List<Pupil> {
@@ -39,6 +39,7 @@ fn mark(request: Request, listed: [Pupil], pages_each: Int, has_spares: Bool = f
   expect pages_for_each(request.rows, tops) == pages_each
 
   var bottoms = List.filled(tops.size, Set<List<Int>>())
+  var marks = List.filled(pupils.size, List<Marked>())
   for place, pupil in pupils {
     var question = 0
     for number in 1..=pages_each {
@@ -56,6 +57,7 @@ fn mark(request: Request, listed: [Pupil], pages_each: Int, has_spares: Bool = f
         expect marked.method == pupil.level.name and marked.top == tops[question]
         expect around.all(words => words.has("{question + 1})"))
         bottoms[question].add(marked.bottom)
+        marks[place].push(marked)
         question += 1
       }
     }
@@ -64,6 +66,7 @@ fn mark(request: Request, listed: [Pupil], pages_each: Int, has_spares: Bool = f
   }
 
   expect bottoms.all(seen => seen.size == pupils.size)
+  check_repeats(marks)
 }
 
 type Levels = List<Method> where 1 <= it.size <= 3
@@ -216,4 +219,16 @@ test "the spares skip a number that's a pupil's name" {
     expect names.filter(words => words.starts_with("Spare ")).join("|")
       == "Spare 3|Spare 1|Spare 4|Spare 20|Spare 2|Spare 5|Spare 6"
   }
+}
+
+test "in a crowded class, no pupil or spare has a pyramid twice while another is free" {
+  mix = List.filled_by(40, at => Method.all[at % 3])
+  levels = each(mix, List.filled(40, Method.unknown), List.filled(25, Method.adding))
+  request = Request { tops: List.filled(12, 16), rows: 3, paper: :a4, seed: each(1..=3) }
+  mark(request, class_of(levels), 2, has_spares: true)
+}
+
+test "nor on four rows, once a class has used most of a top's pyramids" {
+  request = Request { tops: List.filled(16, 32), rows: 4, paper: :a4, seed: 1 }
+  mark(request, class_of(List.filled_by(40, at => Method.all[at % 3])), 4, has_spares: true)
 }

@@ -1,20 +1,24 @@
 import ./pyramid { max_rows, min_rows }
 import ./reader { words_around_pyramids }
-import ./teacher { mark_page, methods_named_on }
+import ./teacher { Marked, check_repeats, mark_page, methods_named_on }
 
 fn mark_pages(handouts: [Handout], request: Request) {
   rows = request.rows
-  var tops_by_method = Map<Text, List<Int>>()
+  var sheets = Map<Text, List<Marked>>()
   for handout in handouts {
     for marked in mark_page(handout.sheet.contents, handout.key.contents, rows, request.paper) {
       expect methods_named_on(handout.sheet.contents) == [marked.method]
       expect methods_named_on(handout.key.contents) == [marked.method]
-      tops_by_method.get_or_insert(marked.method, []).push(marked.top)
+      sheets.get_or_insert(marked.method, []).push(marked)
     }
   }
 
-  expect tops_by_method.size == 3
-  for _, tops in tops_by_method { expect tops == request.tops.map(top => Int(top)) }
+  expect sheets.size == 3
+  for _, puzzles in sheets {
+    expect puzzles.map(marked => marked.top) == request.tops.map(top => Int(top))
+  }
+
+  check_repeats(sheets.values())
 }
 
 fn mark(request: Request) { mark_pages(prepare(request).handouts, request) }
@@ -81,4 +85,23 @@ test "the tops that a lesson shows make it again, whoever chose them" (
   request = Request { tops, rows, paper, seed }
   first = prepare(request)
   expect prepare(Request { ..request, tops: first.tops }) == first
+}
+
+// How far each top is above the smallest.
+type Margin = Int where 0 <= it <= 2
+type Margins = List<Margin> where 1 <= it.size <= 8
+
+test "where pyramids are scarce, a sheet repeats one only if no other is free" (
+  is_tall: Bool,
+  margins: Margins,
+  seed: Int,
+) {
+  rows: Rows = if is_tall { 4 } else { 3 }
+  tops: List<Top> = margins.map(margin => smallest_top(rows) + margin)
+  mark(Request { tops, rows, paper: :a4, seed })
+}
+
+test "that holds for a sheet with more questions than its top has pyramids" {
+  (rows, top, count): (Rows, Top, Size) = each((3, 6, 6), (3, 10, 18), (4, 11, 8), (4, 14, 20))
+  mark(Request { tops: List.filled(count, top), rows, paper: :a4, seed: each(1..=3) })
 }

@@ -38,11 +38,15 @@ fn determinant(matrix: [List<Int>]) -> Int {
   total
 }
 
+// How many times each brick of the bottom row counts toward each of these.
+fn equations(rows: Size, shown: [Brick]) -> List<List<Int>> {
+  units = List.filled_by(rows, one => List.filled_by(rows, at => if at == one { 1 } else { 0 }))
+  shown.map(brick => units.map(unit => number_in(brick, unit)))
+}
+
 // Whether these bricks' equations have just one solution, with no equation to spare.
 pub fn is_basis(rows: Size, shown: [Brick]) -> Bool {
-  units = List.filled_by(rows, one => List.filled_by(rows, at => if at == one { 1 } else { 0 }))
-  shown.size == rows
-    and determinant(shown.map(brick => units.map(unit => number_in(brick, unit)))) != 0
+  shown.size == rows and determinant(equations(rows, shown)) != 0
 }
 
 pub fn numbers_in(shown: [Brick], bottom: [Int]) -> Map<Brick, Int> {
@@ -87,4 +91,44 @@ pub fn needs_every_clue(clues: Map<Brick, Int>, bottoms: [List<Int>]) -> Bool {
   }
 
   needed.size == clues.size
+}
+
+// Every bottom row that adds up to this top.
+pub fn bottoms_under(top: Int, rows: Size) -> List<List<Int>> {
+  peak = brick_at(rows - 1, 0)
+  var starts = [List<Int>()].list()
+  for left in reverse 0..rows {
+    longer = starts.flat_map(start => List.filled_by(top, at => start + [at + 1]))
+    starts = longer.filter(start => number_in(peak, start + List.filled(left, 1)) <= top)
+  }
+
+  starts.filter(bottom => number_in(peak, bottom) == top)
+}
+
+// Every pattern of clues that a sheet at this level may have. Only adding hides the top.
+pub fn patterns_for(rows: Size, method: Str) -> List<List<Brick>> {
+  choices(all_bricks(rows), rows).filter(
+    shown => shown.has(brick_at(rows - 1, 0)) == (method != "adding")
+      and is_basis(rows, shown)
+      and method_for(rows, shown) == method
+  )
+}
+
+// Like `needs_every_clue`, with no search. By Cramer's rule, the changes to the bottom row that
+// leave the other clues alone are the multiples of their minors, in lowest terms.
+pub fn has_no_spare_clue(shown: [Brick], bottom: [Int]) -> Bool {
+  shown.all(brick => {
+    others = equations(bottom.size, shown.filter(other => other != brick))
+    minors = List.filled_by(bottom.size, at => {
+      (if at % 2 == 0 { 1 } else { -1 }) * determinant(others.map(row => row[..at] + row[at + 1..]))
+    })
+
+    var common = 0
+    for minor in minors { common = common.gcd(minor) }
+    [common, -common].any(divisor => {
+      List
+        .filled_by(bottom.size, at => bottom[at] + minors[at] / divisor)
+        .all(number => number >= 1)
+    })
+  })
 }

@@ -2,6 +2,7 @@
 import ./layout { check_layout }
 import ./marking { follow_advice, follow_working }
 import ./model { all_bricks, brick_at, is_basis, method_for, numbers_in }
+import ./model { bottoms_under, has_no_spare_clue, patterns_for }
 import ./page { Paper }
 import ./pyramid { Rows }
 import ./reader { Drawn, labels_in, read_pyramids }
@@ -65,4 +66,29 @@ pub fn mark_page(sheet: Str, key: Str, rows: Rows, paper: Paper) -> List<Marked>
   }
 
   marked
+}
+
+// Where a sheet has a pyramid again, no other would do in either of the two questions: each that
+// has a fair puzzle at its level has come up on that sheet, or is on another for that question.
+pub fn check_repeats(sheets: [List<Marked>]) {
+  var fair_bottoms = Map<(Int, Text), List<List<Int>>>()
+  for sheet in sheets {
+    for at, marked in sheet {
+      Marked { bottom, top, method } = marked
+      so_far = sheet[..at].map(earlier => earlier.bottom)
+      if not so_far.has(bottom) { continue }
+      fair = fair_bottoms.get_or_insert_by((top, method), () => {
+        patterns = patterns_for(bottom.size, method)
+        bottoms_under(top, bottom.size)
+          .filter(other => patterns.any(shown => has_no_spare_clue(shown, other)))
+      })
+
+      expect fair.has(bottom)
+      for question in 0..=at {
+        if sheet[question].bottom != bottom { continue }
+        taken = so_far + sheets.map(other => other[question].bottom)
+        expect fair.filter(other => not taken.has(other)) == []
+      }
+    }
+  }
 }
