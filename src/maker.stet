@@ -1,8 +1,10 @@
 // Searches for different puzzles that share a top number. It only proposes pyramids and clues:
 // Puzzle.new decides whether they're fair, and the solver decides their label.
+part stock
+
 import random
 import ./class_list { max_pupils }
-import ./elimination { pick_clues, weighted_sum, weights }
+import ./elimination { Clue, pick_clues, weighted_sum, weights }
 import ./puzzle { Puzzle }
 import ./pyramid { Brick, Pyramid, Rows, bricks, top_brick }
 import ./solver { Method }
@@ -163,12 +165,17 @@ fn random_puzzles(edit rng: random.Rng, rows: Rows, top: Top, method: Method) ->
   for _ in 0..max_attempts {
     pyramid = random_pyramid(edit rng, rows, ones, top)
     clues = pick_clues(rows, candidates(edit rng, rows, method))
-    puzzle = Puzzle.new(pyramid, clues) else continue
-    if puzzle.solution.method() == method { found.push(puzzle) }
+    if fair_puzzle(pyramid, clues, method) is some(puzzle) { found.push(puzzle) }
     if found.size == shortlist_size { break }
   }
 
   found
+}
+
+// Returns none unless the clues are fair, and call for this method.
+fn fair_puzzle(pyramid: Pyramid, clues: [Clue], method: Method) -> Puzzle? {
+  puzzle = try Puzzle.new(pyramid, clues)
+  if puzzle.solution.method() == method { puzzle } else { none }
 }
 
 // A puzzle on a pattern that's known to be fair, for when the random ones won't do.

@@ -1,6 +1,6 @@
 import ./pyramid { max_rows, min_rows }
 import ./model { all_bricks, all_rows, brick_at, choices, is_basis, method_for, needs_every_clue }
-import ./model { number_in, numbers_in }
+import ./model { fair_bottoms, number_in, numbers_in }
 
 fn check_version(puzzle: Puzzle, rows: Rows, top: Top, method: Method) {
   shown = puzzle.clues.keys()
@@ -246,4 +246,32 @@ test "with no luck at all, each level has 43 pyramids at the roomy top of every 
   }
 
   expect Set.of(taken.map(pyramid => copy pyramid.bottom())).size == 43
+}
+
+test "on three and four rows, a stock can hold every pyramid that has a fair puzzle" {
+  rows: Rows = each(3, 4)
+  top: Top = each(smallest_top(rows)..=roomy_top(rows))
+  method = each(Method.all)
+  var maker = Maker.new(rows, seed: top)
+  stock = maker.find_stock(top, method, wanted: 1_000)
+  expect stock.keys().sorted() == fair_bottoms(rows, top, method.name)
+  expect stock.all((bottom, puzzle) => bottom == puzzle.pyramid.bottom())
+}
+
+test "with a roomy top, it has as many as were wanted" (
+  rows: Rows,
+  top: Top,
+  method: Method,
+  seed: Int,
+) {
+  var maker = Maker.new(rows, seed)
+  roomy = max(top, roomy_top(rows))
+  check_class(maker.find_stock(roomy, method, wanted: 3).values(), rows, roomy, [method; 3])
+}
+
+test "on the tallest pyramids, it has all that fit the tight pattern" {
+  // Three more than the smallest top can go to the two corners in four ways.
+  var maker = Maker.new(8, seed: 1)
+  stock = maker.find_stock(166, :unknown, wanted: 50)
+  for left in 1..=4 { expect stock.has([left, 1, 1, 1, 1, 1, 6, 5 - left]) }
 }

@@ -94,7 +94,7 @@ pub fn needs_every_clue(clues: Map<Brick, Int>, bottoms: [List<Int>]) -> Bool {
 }
 
 // Every bottom row that adds up to this top.
-pub fn bottoms_under(top: Int, rows: Size) -> List<List<Int>> {
+fn bottoms_under(top: Int, rows: Size) -> List<List<Int>> {
   peak = brick_at(rows - 1, 0)
   var starts = [List<Int>()].list()
   for left in reverse 0..rows {
@@ -106,7 +106,7 @@ pub fn bottoms_under(top: Int, rows: Size) -> List<List<Int>> {
 }
 
 // Every pattern of clues that a sheet at this level may have. Only adding hides the top.
-pub fn patterns_for(rows: Size, method: Str) -> List<List<Brick>> {
+fn patterns_for(rows: Size, method: Str) -> List<List<Brick>> {
   choices(all_bricks(rows), rows).filter(
     shown => shown.has(brick_at(rows - 1, 0)) == (method != "adding")
       and is_basis(rows, shown)
@@ -116,7 +116,7 @@ pub fn patterns_for(rows: Size, method: Str) -> List<List<Brick>> {
 
 // Like `needs_every_clue`, with no search. By Cramer's rule, the changes to the bottom row that
 // leave the other clues alone are the multiples of their minors, in lowest terms.
-pub fn has_no_spare_clue(shown: [Brick], bottom: [Int]) -> Bool {
+fn has_no_spare_clue(shown: [Brick], bottom: [Int]) -> Bool {
   shown.all(brick => {
     others = equations(bottom.size, shown.filter(other => other != brick))
     minors = List.filled_by(bottom.size, at => {
@@ -131,4 +131,10 @@ pub fn has_no_spare_clue(shown: [Brick], bottom: [Int]) -> Bool {
         .all(number => number >= 1)
     })
   })
+}
+
+// The bottom row of every pyramid with this top that has a fair puzzle at this level.
+pub fn fair_bottoms(rows: Size, top: Int, method: Str) -> List<List<Int>> {
+  patterns = patterns_for(rows, method)
+  bottoms_under(top, rows).filter(bottom => patterns.any(shown => has_no_spare_clue(shown, bottom)))
 }

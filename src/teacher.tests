@@ -1,8 +1,7 @@
 // Marks a sheet and its key as a teacher would, from nothing but their SVG and the model.
 import ./layout { check_layout }
 import ./marking { follow_advice, follow_working }
-import ./model { all_bricks, brick_at, is_basis, method_for, numbers_in }
-import ./model { bottoms_under, has_no_spare_clue, patterns_for }
+import ./model { all_bricks, brick_at, fair_bottoms, is_basis, method_for, numbers_in }
 import ./page { Paper }
 import ./pyramid { Rows }
 import ./reader { Drawn, labels_in, read_pyramids }
@@ -71,18 +70,13 @@ pub fn mark_page(sheet: Str, key: Str, rows: Rows, paper: Paper) -> List<Marked>
 // Where a sheet has a pyramid again, no other would do in either of the two questions: each that
 // has a fair puzzle at its level has come up on that sheet, or is on another for that question.
 pub fn check_repeats(sheets: [List<Marked>]) {
-  var fair_bottoms = Map<(Int, Text), List<List<Int>>>()
+  var listed = Map<(Int, Text), List<List<Int>>>()
   for sheet in sheets {
     for at, marked in sheet {
       Marked { bottom, top, method } = marked
       so_far = sheet[..at].map(earlier => earlier.bottom)
       if not so_far.has(bottom) { continue }
-      fair = fair_bottoms.get_or_insert_by((top, method), () => {
-        patterns = patterns_for(bottom.size, method)
-        bottoms_under(top, bottom.size)
-          .filter(other => patterns.any(shown => has_no_spare_clue(shown, other)))
-      })
-
+      fair = listed.get_or_insert_by((top, method), () => fair_bottoms(bottom.size, top, method))
       expect fair.has(bottom)
       for question in 0..=at {
         if sheet[question].bottom != bottom { continue }
