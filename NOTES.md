@@ -32,9 +32,13 @@
     for those very puzzles.
 15. `class.html` holds no answers, even out of sight, and no label or color that tells a level.
 16. Asking for spares changes no pupil's puzzles or pages, even in a set from before there were
-    spares.
+    spares, unless rule 18 changes that set anyway.
 17. There's one spare at each level. Its puzzles are fair and at that level, and the key with its
     number is for those very puzzles.
+18. A sheet, over all its pages, repeats a pyramid only when no other is free: each that has a fair
+    puzzle at its level is already on that sheet, or on another for that question. That includes
+    spares. With five rows or more, it goes by a bounded search. No run is refused over a repeat, and
+    one that had no repeat before this rule keeps its puzzles.
 
 ## Other rules
 - The limits of 8 rows and a top of 1,000,000 are what stays legible on a page.
@@ -48,6 +52,8 @@
 - The search picks the best of 20 fair puzzles. It prefers, in this order: a bottom row that's new
   to the run, a backward puzzle that's at least half subtraction, a new pattern of gaps, and few
   repeated numbers. Three rows have only one pattern that needs an unknown, the corners.
+- A repeat stays only if no pyramid is free for either of its questions, and it comes as late on the
+  sheet as it can. No sheet gives up a pyramid to save another sheet from a repeat.
 - With no tops given, it picks different ones, in rising order, from the roomy top to three times
   that.
 - An old page is known by its title and footer, which give the name that it was saved under. That

@@ -42,6 +42,14 @@ room for a fair puzzle. Just above it, puzzles have many 1s and look alike. A ro
 | Smallest top | 6 | 11 | 24 | 42 | 89 | 163 |
 | Roomy top | 16 | 32 | 64 | 128 | 256 | 512 |
 
+A sheet, over all its pages, repeats a pyramid only when no other is free: each that has a fair
+puzzle at its level is already on that sheet, or on another for that question. That goes for a
+class's sheets and spares too. A mirror image counts as a different pyramid.
+
+With three or four rows, the search for a free pyramid tries them all. With five or more it has a
+limit: for each top and level, it tries 50,000 random puzzles, and then every pyramid that's known to
+be fair on one fixed pattern of clues. That misses none for adding, but may at the other levels.
+
 It exits with 1 for a top that's too small, 2 for a bad option or class list, and 3 if a name is
 blocked, or it can't remove an old page or save a new one.
 
@@ -84,7 +92,9 @@ To pick one out, look at the last keys: each gives a spare's number and its leve
 with the seed, so that the class can't learn which number is the easy one.
 
 If the set is already printed, run the same command again with its `--seed` and `--spares`, and
-print only the new pages. For 30 pupils with 2 pages each, those start at page 61 of each file.
+print only the new pages. For 30 pupils with 2 pages each, those start at page 61 of each file. If an
+earlier release gave any pupil a pyramid twice, that set may come out differently, so copy its keys
+first.
 
 ## How it works
 
@@ -93,7 +103,8 @@ random order, and keeps each that isn't a combination of those before it. src/so
 the puzzle as a pupil would, which gives both its label and its key. src/puzzle.stet holds the rules
 that every puzzle has to meet. Where fair puzzles are too rare to find at random, src/tight.stet has
 a pattern of clues that always works. A class can use up most of a top's pyramids, so where the
-random ones are all taken, src/maker.stet goes through that pattern's pyramids in order.
+random ones are all taken, src/maker.stet goes through that pattern's pyramids in order. Last, if a
+sheet has a pyramid twice, src/repeats.stet replaces it with a free one from src/stock.stet.
 
 ## What's proved
 
@@ -107,6 +118,7 @@ the right question. Nor is it proved that a run always finishes without a crash.
 - The three versions of a question are three different pyramids.
 - In a class set, one puzzle is chosen for each pupil or spare and each top, at their level. No two
   of them get the same pyramid for the same question.
+- Replacing repeats changes no puzzle if no sheet has a repeat.
 - Each key in a class set is made from the same name and puzzles as its sheet.
 - There's one spare at each level. Each has a number of its own, and never a pupil's name.
 - Asking for spares changes no pupil's puzzles, as long as the search starts from the same tops and
@@ -155,6 +167,8 @@ the right question. Nor is it proved that a run always finishes without a crash.
   widths, and not by a real browser. A name fits if its letters are on average no wider than an
   emoji.
 - The search keeps to the preferences in NOTES.md, such as not repeating a bottom row.
+- No sheet repeats a pyramid while another is free. The tests list the free ones by a separate model,
+  for scarce tops on three and four rows, and for one on five.
 - The elimination is right, and every top that's accepted gets its puzzles. At the roomy top of
   every height, each level has enough pyramids for 40 pupils and 3 spares without any luck.
 - No top below the smallest has three fair puzzles. `stet run slow/smallest_tops.stet` tries every

@@ -9,6 +9,7 @@ import ./maker { Maker, Top, is_version, roomy_top }
 import ./page { Grid, Owner, Page }
 import ./puzzle { Puzzle }
 import ./pyramid { Rows }
+import ./repeats { Plan }
 import ./sheet
 import ./solver { Method }
 
@@ -154,7 +155,7 @@ fn assign(
   earlier: [Assignment],
 ) -> List<Assignment> {
   proved require every other in earlier { other.puzzles.size == tops.size }
-  claim suits(result, seats, old search.rows, tops)
+  claim suits(result, seats, old search.rows, tops) and search.rows == old search.rows
   claim cannot_copy(result)
   claim every one in result {
     every other in earlier {
@@ -165,16 +166,9 @@ fn assign(
   }
 
   levels = seats.map(seat => seat.level)
-  questions = List.filled_by(tops.size, question => {
-    given = earlier.map(other => other.puzzles[question].pyramid)
-    puzzles = search.for_class(tops[question], levels, given)
-    prove every puzzle in puzzles {
-      every other in earlier { puzzle.pyramid != other.puzzles[question].pyramid }
-    }
-
-    puzzles
-  })
-
+  given = List.filled_by(tops.size, at => earlier.map(other => other.puzzles[at].pyramid))
+  found = List.filled_by(tops.size, at => search.for_class(tops[at], levels, given[at]))
+  questions = repeats.replace_all(edit search, Plan { levels, tops, given }, found)
   List.filled_by(seats.size, at => Assignment {
     seat: seats[at],
     puzzles: questions.map(puzzles => puzzles[at]),

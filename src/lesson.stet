@@ -3,7 +3,9 @@ import ./key
 import ./maker { Maker, Top, is_version, roomy_top, smallest_top }
 import ./page { Grid, Page, Paper }
 import ./page_file { PageFile }
-import ./pyramid { Rows }
+import ./puzzle { Puzzle }
+import ./pyramid { Pyramid, Rows }
+import ./repeats { Plan }
 import ./sheet
 import ./solver { Method }
 
@@ -30,21 +32,15 @@ pub fn prepare(request: Request) -> Lesson {
   Request { rows, paper, seed, .. } = request
   var search = Maker.new(rows, seed)
   tops = choose_tops(edit search, request)
-  all_versions = tops.map(top => search.versions(top))
-
-  // Each version has the tops that were asked for, in their order.
-  prove every at, versions in all_versions {
-    every method: Method { is_version(versions.by(method), rows, tops[at], method) }
-  }
-
+  all_versions = choose_versions(edit search, tops)
   grid = grid_for(rows, tops)
   var handouts = List<Handout>()
-  for method in Method.all {
+  for place, method in Method.all {
     var number = 0
     for on_page in all_versions.chunks(grid.size()) {
       number += 1
       page = Page { paper, rows, grid, method, number, seed }
-      puzzles = on_page.map(versions => copy versions.by(method))
+      puzzles = on_page.map(versions => copy versions[place])
       prove every versions in on_page { all_versions.has(versions) }
       prove every puzzle in puzzles {
         puzzle.pyramid.rows == rows and puzzle.solution.method() == method
@@ -64,6 +60,37 @@ pub fn prepare(request: Request) -> Lesson {
   }
 
   Lesson { tops, handouts }
+}
+
+// For each top, its puzzle at each level.
+fn choose_versions(edit search: Maker, tops: [Top]) -> List<List<Puzzle>> {
+  claim fails == any top in tops { top < smallest_top(old search.rows) }
+
+  // Each version has the tops that were asked for, in their order, and pyramids of its own.
+  claim if succeeds {
+    result.size == tops.size and every at, versions in result {
+      versions.size == Method.all.size and every place, puzzle in versions {
+        is_version(puzzle, old search.rows, tops[at], Method.all[place])
+          and every other in 0..place { versions[other].pyramid != puzzle.pyramid }
+      }
+    }
+  }
+
+  found = tops.map(top => search.versions(top).list())
+  prove every at, versions in found {
+    versions.size == Method.all.size and every place, puzzle in versions {
+      is_version(puzzle, search.rows, tops[at], Method.all[place])
+    }
+  }
+
+  prove every versions in found {
+    every place, puzzle in versions {
+      every other in 0..place { versions[other].pyramid != puzzle.pyramid }
+    }
+  }
+
+  plan = Plan { levels: Method.all.list(), tops, given: List.filled(tops.size, List<Pyramid>()) }
+  repeats.replace_all(edit search, plan, found)
 }
 
 // Takes a new search, and leaves it ready to make the puzzles for these tops.

@@ -109,5 +109,10 @@ test "that holds for a sheet with more questions than its top has pyramids" {
 // Never work this out again: it stands for lessons that teachers have already printed.
 test "a scarce lesson that never had a repeat still gets the same puzzles" {
   handouts = prepare(Request { tops: [12, 12, 12, 12], rows: 4, paper: :a4, seed: 3 }).handouts
-  expect digest_of_clues(handouts.map(handout => handout.sheet.contents).join("")) == "c2b3204218567689"
+  expect digest_of_clues(handouts.map(handout => handout.sheet.contents).join(""))
+    == "c2b3204218567689"
+}
+
+test "on five rows, the bounded search finds all 12 pyramids under 26 that can need an unknown" {
+  mark(Request { tops: List.filled(13, 26), rows: 5, paper: :a4, seed: 1 })
 }

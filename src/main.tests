@@ -516,3 +516,16 @@ test "the adding sheet gets four different pyramids from four tops of 12" with s
     expect count_different_pyramids(saved("sheets/adding-key.svg")) == 4
   })
 }
+
+test "a run that can't avoid a repeat isn't refused" with scenarios {
+  tops = List.filled(12, "16").join(" ")
+  pupils = "40 (adding 0, backward 0, unknown 40)\nSpares: 3"
+  with_tool(() => {
+    write_file("full.txt", numbered_pupils(40, "unknown"))
+    expect run_command("{tops} --rows 3 --class full.txt --spares --seed 1")
+      == CommandResult { stdout: class_listing(tops, 1, pupils, 2) }
+    expect run_command("6 6 6 6 6 6 --rows 3 --seed 1")
+      == CommandResult { stdout: listing("6 6 6 6 6 6", 1, "sheets", 1) + "Old pages removed: 2\n" }
+    expect count_different_pyramids(saved("sheets/unknown-key.svg")) == 1
+  })
+}

@@ -14,7 +14,7 @@ import ./tight
 pub const max_top = 1_000_000
 
 // The search picks the best of this many fair puzzles, unless it runs out of attempts first.
-const shortlist_size = 20
+pub const shortlist_size = 20
 const max_attempts = 50_000
 
 // A full class, and a spare at each level.
@@ -31,6 +31,8 @@ pub fn Versions.by(self, method: Method) -> read Puzzle {
     :unknown => @unknown
   }
 }
+
+pub fn Versions.list(self) -> List<Puzzle> { [@adding, @backward, @unknown] }
 
 pub spec fn is_version(puzzle: Puzzle, rows: Rows, top: Top, method: Method) -> Bool {
   puzzle.pyramid.rows == rows and puzzle.pyramid.top() == top and puzzle.solution.method() == method
@@ -148,7 +150,10 @@ fn Maker.search(edit self, top: Top, method: Method, neighbors: [Pyramid]) -> Pu
   @pick_best(shortlist)
 }
 
-fn Maker.pick_best(edit self, shortlist: [Puzzle]) -> Puzzle {
+pub fn Maker.pick_best(edit self, shortlist: [Puzzle]) -> Puzzle {
+  claim any puzzle in shortlist { identical(puzzle, result) }
+  claim @rows == old @rows
+
   best = shortlist.min_by(puzzle => @dullness(puzzle)) else panic("it isn't empty")
   @used_bottoms.add(best.pyramid.bottom())
   @used_layouts.add(layout(best))
