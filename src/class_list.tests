@@ -82,3 +82,12 @@ test "any name that a spreadsheet quotes comes back as written" (middle: Text, l
 test "any bytes at all are read or refused" (list: List<u8>) {
   _ = parse(list) catch _ {}
 }
+
+test "a name with quotes in its middle survives a one-column export" {
+  expect parse(`"Robert ""Bob"" Smith, adding"`)
+    == [Pupil { name: `Robert "Bob" Smith`, level: :adding }]
+}
+
+test "so does a typed name that begins and ends with different quoted words" {
+  expect parse(`"Bob" Smith "Jr", adding`) == [Pupil { name: `"Bob" Smith "Jr"`, level: :adding }]
+}
