@@ -91,3 +91,33 @@ test "a name with quotes in its middle survives a one-column export" {
 test "so does a typed name that begins and ends with different quoted words" {
   expect parse(`"Bob" Smith "Jr", adding`) == [Pupil { name: `"Bob" Smith "Jr"`, level: :adding }]
 }
+
+fn exported(cell: Str) -> Text { "\"{cell.replace(`"`, `""`)}\"" }
+
+table Piece | text: Str {
+  word      | "Ada"
+  long_word | "Maximiliana Wolkowiak-Featherstonehaug"
+  quote     | `"`
+  space     | " "
+  comma     | ","
+}
+
+fn outcome(list: Str) -> Text {
+  { "{parse(list)}" } catch problem { "{problem}" }
+}
+
+test "a line that's one quoted cell is read, skipped or refused just as its contents are" (
+  pieces: List<Piece>,
+) {
+  ending = each("", ", adding", `, "adding"`, `, adding"`, ", Level")
+  typed = pieces.map(piece => piece.text).join("") + ending
+  expect outcome("{exported(typed)}\r\nAda, unknown") == outcome("{typed}\r\nAda, unknown")
+}
+
+test "a name keeps its quoted words, whether it's typed or exported in one column or two" {
+  words = List.filled_by(each(2..=4), _ => each("Ada", `"Bob"`, `"Big Al"`, `"Jr",`))
+  name = words.join(" ")
+  for line in ["{name}, adding", exported("{name}, adding"), "{exported(name)},adding"] {
+    expect parse(line) == [Pupil { name, level: :adding }]
+  }
+}
