@@ -75,8 +75,8 @@
 - A name's characters are Unicode code points, and names are compared just as they're written. So
   an accent that's stored apart from its letter counts toward the 40, and `Zoë` stored each way is
   two pupils, as `Ada` and `ada` are.
-- Quotes that are part of a name stay, as in `Robert "Bob"`. In a quoted name, two stand for one, as
-  a spreadsheet writes them.
+- Quotes that are part of a name stay, as in `Robert "Bob"` or `"Bob" Smith "Jr"`. In a quoted name,
+  two stand for one, as a spreadsheet writes them.
 - A pupil's name is at the top right of each page, in place of the line to write it on. A long one
   is set in smaller type.
 - A spare's number goes where a pupil's name does, above the line to write a name on.

@@ -67,6 +67,9 @@ A spreadsheet's export works too, if it's saved as CSV in UTF-8, with or without
 `Name,Level`. A name has 1 to 40 characters, none of them a control character, and no two names are
 exactly alike. If a list is refused, the message gives its first bad line.
 
+A line that's a single quoted cell, as from a spreadsheet with one column, reads just as its contents
+would if typed. Extra columns before the level become part of the name, so leave them out.
+
 Each pupil gets one puzzle for each top, at their level, and no two have the same pyramid for the
 same question. That takes room, so every top has to be at least the roomy top. It saves two files,
 which each print in one go from a browser, in list order:

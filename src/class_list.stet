@@ -39,7 +39,7 @@ pub fn parse(list: [u8]) -> List<Pupil> {
 
   var pupils = List<Pupil>(), is_first = true
   for at, bytes in (list.strip_prefix("\u{feff}") else list).split('\n').list() {
-    line = bytes.utf8() else fail BadList.bad_line(at + 1, :not_utf8)
+    line = as_typed(bytes.utf8() else fail BadList.bad_line(at + 1, :not_utf8))
     if unicode.trim(line) is "" | "," { continue }  // A spreadsheet's empty row keeps its comma.
 
     (name_cell, level_cell) = line.cut_last(',')
@@ -67,7 +67,15 @@ fn refusal(name: Str, others: [Pupil]) -> Fault? {
   if others.size >= max_pupils { :too_many } else { none }
 }
 
-// The quotes needn't pair up, since a spreadsheet with one column puts them around the whole line.
+// A spreadsheet with one column puts quotes around the whole line, and doubles those inside it.
+fn as_typed(line: Str) -> Text {
+  quoted = between_quotes(line) else return line
+  is_one_cell = not quoted.replace(`""`, "").has('"')
+  if is_one_cell { as_typed(quoted.replace(`""`, `"`)) } else { line }
+}
+
+fn between_quotes(text: Str) -> Str? { unicode.trim(text).strip_prefix(`"`)?.strip_suffix(`"`) }
+
 fn unpadded(cell: Str) -> Str {
   unicode.trim_where(cell, char => char == '"' or char.is_space())
 }
@@ -77,6 +85,9 @@ fn name_in(cell: Str) -> Text {
 
   // It has quotes of its own, as in Robert "Bob". A spreadsheet doubles those, inside another pair.
   written = unicode.trim(cell)
-  quoted = written.strip_prefix(`"`)?.strip_suffix(`"`) else return written
+  quoted = between_quotes(written) else return written
+
+  // In "Bob" Smith "Jr", the spaces show that the first quote and the last aren't a pair.
+  if quoted.split('"').list() is [_, gap, _, ..] and unicode.trim(gap) != gap { return written }
   unicode.trim(quoted).replace(`""`, `"`)
 }

@@ -529,3 +529,34 @@ test "a run that can't avoid a repeat isn't refused" with scenarios {
     expect count_different_pyramids(saved("sheets/unknown-key.svg")) == 1
   })
 }
+
+test "a quoted line's name is compared, counted and shown as it would be if typed" with scenarios {
+  longest = `Maximiliana "Maxi" Wolkowiak-Featherston`
+  with_tool(() => {
+    write_file(
+      "twice.csv",
+      `"Robert ""Bob"" Smith, adding"` + "\r\n" + `Robert "Bob" Smith, unknown` + "\r\n",
+    )
+    expect run_command("100 --class twice.csv --seed 1") == CommandResult {
+      exit_code: 2,
+      stderr: "pyramids: line 2 of the class list: an earlier pupil has the same name\n",
+    }
+
+    write_file(
+      "names.csv",
+      """
+        "Name, Level"
+        "Maximiliana ""Maxi"" Wolkowiak-Featherston, adding"
+        "Okafor, Ada","unknown"
+        נועה כ., adding
+        ג'ורג', backward
+
+        """,
+    )
+    expect run_command("100 --class names.csv --seed 1")
+      == CommandResult { stdout: class_listing("100", 1, "4 (adding 2, backward 1, unknown 1)", 1) }
+
+    expect owners_in("sheets/class.html") == [longest, "Okafor, Ada", "נועה כ.", "ג'ורג'"]
+    expect words_around_pyramids(saved("sheets/class-key.html")).has(longest)
+  })
+}
