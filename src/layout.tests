@@ -41,12 +41,12 @@ fn char_width(char: Char) -> Int {
   }
 }
 
-// From the baseline up to the height of a capital.
+// From the baseline up to the height of a capital. Right-to-left text starts at its right end.
 fn text_bounds(label: Label) -> Bounds {
   width = (label.words.char_list().sum(char_width) * label.size).ceil_div(1000)
-  left = match label.anchor {
-    "middle" => label.x - width / 2
-    "end" => label.x - width
+  left = match (label.anchor[..], label.is_right_to_left) {
+    ("middle", _) => label.x - width / 2
+    ("end", false) | ("start", true) => label.x - width
     else => label.x
   }
 

@@ -2,7 +2,7 @@
 import server/scenarios { CommandResult, check_concurrent, read_file, run_command, set_disk_fault }
 import server/scenarios { main_host, power_loss, write_file }
 import ./model { brick_at }
-import ./reader { pages_in, read_pyramids, words_around_pyramids }
+import ./reader { labels_in, pages_in, read_pyramids, words_around_pyramids }
 
 fn with_tool(scene: fn()) {
   scenarios.run(main, autostart: false, files: [("notes.txt", "")], scene)
@@ -558,5 +558,16 @@ test "a quoted line's name is compared, counted and shown as it would be if type
 
     expect owners_in("sheets/class.html") == [longest, "Okafor, Ada", "נועה כ.", "ג'ורג'"]
     expect words_around_pyramids(saved("sheets/class-key.html")).has(longest)
+  })
+}
+
+test "a Hebrew name that ends in a mark runs from right to left" with scenarios {
+  name = each("נועה כ.", "ג'ורג'")
+  with_tool(() => {
+    write_file("7b.txt", "{name}, adding\n")
+    expect run_command("100 --class 7b.txt").exit_code == 0
+    for path in ["sheets/class.html", "sheets/class-key.html"] {
+      expect labels_in(saved(path)).any(label => label.words == name and label.is_right_to_left)
+    }
   })
 }

@@ -4,7 +4,7 @@ import sha256
 import ./model { brick_at }
 import ./pyramid { Brick }
 
-pub data Label { x: Int, y: Int, size: Int, anchor: Text, words: Text }
+pub data Label { x: Int, y: Int, size: Int, anchor: Text, is_right_to_left: Bool, words: Text }
 
 pub data Frame { x: Int, y: Int, width: Int, height: Int, is_shaded: Bool }
 
@@ -45,6 +45,7 @@ pub fn labels_in(svg: Str) -> List<Label> {
     y: attribute(tag, "y"),
     size: attribute(tag, "font-size"),
     anchor: setting(tag, "text-anchor"),
+    is_right_to_left: tag.cut('>').0.contains(` direction="rtl"`),
     words: unescaped((tag.cut('>').1 else panic("an unclosed tag")).trim_suffix("</text>")),
   })
 }
