@@ -82,3 +82,7 @@ test "the files of the first release that made class sets are known" {
   expect is_class_file("class.html", earlier_sheets)
   expect is_class_file("class-key.html", earlier_keys)
 }
+
+test "a set with a right-to-left name is known" {
+  check_known(set_for("נועה כ.", :adding, :a4, seed: 1))
+}

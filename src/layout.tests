@@ -150,3 +150,33 @@ test "a name is shown as written, and the longest fits, on a sheet and on its ke
     }
   }
 }
+
+test "a name runs in the direction of its first letter, and ends up at the top right" {
+  // Hebrew and Arabic, their presentation forms, Syriac, Thaana, N'Ko, Hanifi Rohingya and Adlam.
+  right_to_left =
+    "\u{5e0}\u{639}\u{fb2a}\u{fefb}\u{710}\u{780}\u{7ca}\u{10d00}\u{1e900}".char_list()
+  first = each(right_to_left + "AéЩԱअ李ｱ𠮷".char_list())
+  opening = each("", "'", "2. ", "\u{663} ", "😀")
+  rest = each(".", " Ada", " \u{5db}.", "W".repeat(36))
+  name = "{opening}{first}{rest}"
+
+  var search = Maker.new(3, seed: 1)
+  [puzzle] = search.for_class(100, [:adding], []) else panic("there's one sheet")
+  grid = Grid.fullest(3, 100)
+  page = Page {
+    paper: :a4,
+    rows: 3,
+    grid,
+    method: :adding,
+    number: 1,
+    seed: 0,
+    owner: :pupil(name),
+  }
+
+  for svg in [sheet.draw(page, [puzzle.question()]), key.draw(page, [puzzle])] {
+    check_layout(svg.text(), page.paper)
+    [shown] = labels_in(svg.text()).filter(label => label.words == name) else panic("one name")
+    expect shown.is_right_to_left == right_to_left.has(first)
+    expect text_bounds(shown).right == page.heading().right() and shown.y < 200
+  }
+}
