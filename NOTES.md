@@ -39,6 +39,7 @@
     puzzle at its level is already on that sheet, or on another for that question. That includes
     spares. With five rows or more, it goes by a bounded search. No run is refused over a repeat, and
     one that had no repeat before this rule keeps its puzzles.
+19. Every page of a class set shows its pupil's name as the teacher wrote it.
 
 ## Other rules
 - The limits of 8 rows and a top of 1,000,000 are what stays legible on a page.
@@ -78,7 +79,8 @@
 - Quotes that are part of a name stay, as in `Robert "Bob"` or `"Bob" Smith "Jr"`. In a quoted name,
   two stand for one, as a spreadsheet writes them.
 - A pupil's name is at the top right of each page, in place of the line to write it on. A long one
-  is set in smaller type.
+  is set in smaller type. It runs in the direction of its first letter, or from left to right if it
+  has no letters.
 - A spare's number goes where a pupil's name does, above the line to write a name on.
 - If the list has a pupil called `Spare 1`, the spares skip that number, so that no two keys have
   the same name.

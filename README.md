@@ -160,6 +160,7 @@ the right question. Nor is it proved that a run always finishes without a crash.
   puzzles, and the name as written. The sheets have no level's label or color, and nothing hidden.
   `slow/print.sh` prints both files in Chromium, and checks that each page takes one side of the
   paper.
+- A name is set to run in the direction of its first letter, and keeps its own quotes.
 - With spares, both files are the same byte for byte up to the end of the last pupil's pages. Each
   spare's pages and keys show its number, and count from 1. Three sample sets still get the puzzles
   that they had before there were spares.

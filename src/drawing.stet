@@ -1,6 +1,7 @@
 // Draws text and pyramids as SVG. Lengths are in tenths of a millimeter, measured from the top
 // left.
 import markup
+import unicode
 import ./pyramid { Brick, Rows, bricks }
 
 pub const ink = "#1f2933"
@@ -27,6 +28,23 @@ pub fn text(x: Int, y: Int, words: Str, style: Style) -> Html {
     <text x="{x}" y="{y}" font-size="{style.size}" fill="{style.color}" text-anchor="{style.anchor.name}" font-weight="{style.weight.name}">{words}</text>
 
     """
+}
+
+// The name's right edge is at `right`, whichever way it runs.
+pub fn name_at_right(right: Int, y: Int, name: Str, size: Int) -> Html {
+  if not is_right_to_left(name) { return text(right, y, name, Style { size, anchor: :end }) }
+
+  """
+    <text x="{right}" y="{y}" font-size="{size}" fill="{ink}" text-anchor="start" font-weight="normal" direction="rtl">{name}</text>
+
+    """
+}
+
+// Goes by the first letter. Unicode keeps these blocks for scripts that run from right to left.
+fn is_right_to_left(words: Str) -> Bool {
+  letter = words.char_list().first_where(unicode.is_letter) else return false
+  Int(letter) is 0x590..=0x8ff | 0xfb1d..=0xfdff | 0xfe70..=0xfeff | 0x10800..=0x10fff
+    | 0x1e800..=0x1efff
 }
 
 pub fn rule(x: Int, y: Int, width: Int, color: Str, thickness: Int) -> Html {

@@ -1,6 +1,6 @@
 // What sheets and keys have in common: the paper, the heading and the places of the pyramids.
 import markup
-import ./drawing { Area, Style, gray, rule, text }
+import ./drawing { Area, Style, gray, name_at_right, rule, text }
 import ./pyramid { Rows }
 import ./solver { Method }
 
@@ -135,7 +135,7 @@ fn Page.top_line(self, title: Str?) -> Html {
 
   if @owner?.name() is some(name) {
     size = min(max_name_size, 100 * room / name.char_list().sum(widest))
-    line.add(text(area.right(), area.y + 25, name, Style { size, anchor: :end }))
+    line.add(name_at_right(area.right(), area.y + 25, name, size))
   }
 
   line

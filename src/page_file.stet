@@ -43,6 +43,7 @@ const known_tags: List<Text> = [
   "rect x= y= width= height= rx= fill= stroke= stroke-width=/",
   "line x1= y1= x2= y2= stroke= stroke-width=/",
   "text x= y= font-size= fill= text-anchor= font-weight=",
+  "text x= y= font-size= fill= text-anchor= font-weight= direction=",
   "/svg",
   "/title",
   "/style",
