@@ -57,3 +57,16 @@ grep -qx 'Pages for each pupil: 25' printed
 mkfifo week/class.html
 "$PROGRAM" --out week 100 > printed
 [ -p week/class.html ]
+
+# The pipe blocks a run that needs its name, which then removes nothing.
+code=0
+"$PROGRAM" --out week --class full.txt 100 2> message || code=$?
+[ "$code" = 3 ]
+grep -q 'week/class.html' message
+[ -f week/adding.svg ]
+
+# The longest search for a free pyramid, and a class with far more questions than there are pyramids.
+"$PROGRAM" --rows 8 --out tight 163 163 163 > printed
+grep -q '>163<' tight/unknown-3.svg
+"$PROGRAM" --rows 3 --out crowded --class full.txt --spares $(seq 300 | sed 's/.*/16/') > printed
+grep -qx 'Pages for each pupil: 50' printed
