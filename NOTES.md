@@ -1,9 +1,11 @@
 # Notes
 
 ## Open questions
-- Should `Spare 1` always be the same level? Taken as no, since its number would then be a label
-  that tells a level, against rule 15. The seed shuffles the spares' levels, and the teacher reads
-  them from the keys.
+- Should an unreadable file with a page's name block a run that doesn't need that name? Taken as no,
+  since only a needed name is blocked. So an old `adding-2.svg` that can't be read stays beside a
+  shorter lesson, and doesn't count as a page for rule 11.
+- Should a backward or unknown puzzle ever hide its top, to avoid a repeat? Taken as no, since the
+  README says that those levels reveal it. So for rule 18, only puzzles that show the top count.
 
 ## Rules that must always hold
 1. Every brick is a positive whole number, and the sum of the two beneath it.
@@ -82,6 +84,7 @@
   is set in smaller type. It runs in the direction of its first letter, or from left to right if it
   has no letters.
 - A spare's number goes where a pupil's name does, above the line to write a name on.
+- The seed shuffles the spares' levels, so that a spare's number doesn't tell its level.
 - If the list has a pupil called `Spare 1`, the spares skip that number, so that no two keys have
   the same name.
 - A list that's a link inside the output folder, and leads out of it, can't be read.
