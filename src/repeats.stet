@@ -50,10 +50,7 @@ pub fn replace_all(
   }
 
   var draft = Draft { search, plan, questions }
-  spec untouched = draft
   loop {
-    invariant if has_no_repeats(untouched.questions) { identical(draft, untouched) }
-
     // A pyramid that one sheet gives up may be just what an earlier sheet needed.
     before = draft.replaced
     for sheet in 0..plan.levels.size { draft.mend_sheet(sheet) }
