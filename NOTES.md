@@ -39,8 +39,8 @@
     number is for those very puzzles.
 18. A sheet, over all its pages, repeats a pyramid only when no other is free: each that has a fair
     puzzle at its level is already on that sheet, or on another for that question. That includes
-    spares. With five rows or more, it goes by a bounded search. No run is refused over a repeat, and
-    one that had no repeat before this rule keeps its puzzles.
+    spares. With five rows or more, it goes by a bounded search. No run is refused over a repeat,
+    and one that had no repeat before this rule keeps its puzzles.
 19. Every page of a class set shows its pupil's name as the teacher wrote it.
 
 ## Other rules

@@ -47,8 +47,8 @@ puzzle at its level is already on that sheet, or on another for that question. T
 class's sheets and spares too. A mirror image counts as a different pyramid.
 
 With three or four rows, the search for a free pyramid tries them all. With five or more it has a
-limit: for each top and level, it tries 50,000 random puzzles, and then every pyramid that's known to
-be fair on one fixed pattern of clues. That misses none for adding, but may at the other levels.
+limit: for each top and level, it tries 50,000 random puzzles, and then every pyramid that's known
+to be fair on one fixed pattern of clues. That misses none for adding, but may at the other levels.
 
 It exits with 1 for a top that's too small, 2 for a bad option or class list, and 3 if a name is
 blocked, or it can't remove an old page or save a new one.
@@ -67,8 +67,8 @@ A spreadsheet's export works too, if it's saved as CSV in UTF-8, with or without
 `Name,Level`. A name has 1 to 40 characters, none of them a control character, and no two names are
 exactly alike. If a list is refused, the message gives its first bad line.
 
-A line that's a single quoted cell, as from a spreadsheet with one column, reads just as its contents
-would if typed. Extra columns before the level become part of the name, so leave them out.
+A line that's a single quoted cell, as from a spreadsheet with one column, reads just as its
+contents would if typed. Extra columns before the level become part of the name, so leave them out.
 
 Each pupil gets one puzzle for each top, at their level, and no two have the same pyramid for the
 same question. That takes room, so every top has to be at least the roomy top. It saves two files,
@@ -95,9 +95,9 @@ To pick one out, look at the last keys: each gives a spare's number and its leve
 with the seed, so that the class can't learn which number is the easy one.
 
 If the set is already printed, run the same command again with its `--seed` and `--spares`, and
-print only the new pages. For 30 pupils with 2 pages each, those start at page 61 of each file. If an
-earlier release gave any pupil a pyramid twice, that set may come out differently, so copy its keys
-first.
+print only the new pages. For 30 pupils with 2 pages each, those start at page 61 of each file. If
+an earlier release gave any pupil a pyramid twice, that set may come out differently, so copy its
+keys first.
 
 ## How it works
 
@@ -130,7 +130,8 @@ the right question. Nor is it proved that a run always finishes without a crash.
   list, and reading the right names and levels from it, is only tested.
 - A page is only given puzzles that earn its version's label:
   - "Adding only" can be finished by adding.
-  - "Working backward" can be finished by adding and subtracting, but by no order of additions alone.
+  - "Working backward" can be finished by adding and subtracting, but by no order of additions
+    alone.
   - "Using an unknown" can't be finished by any order of additions and subtractions.
 - The solution that a key is written from has the right number for every brick. Its additions,
   subtractions, sums with x in them and value of x are all true.
@@ -171,8 +172,8 @@ the right question. Nor is it proved that a run always finishes without a crash.
   widths, and not by a real browser. A name fits if its letters are on average no wider than an
   emoji.
 - The search keeps to the preferences in NOTES.md, such as not repeating a bottom row.
-- No sheet repeats a pyramid while another is free. The tests list the free ones by a separate model,
-  for scarce tops on three and four rows, and for one on five.
+- No sheet repeats a pyramid while another is free. The tests list the free ones by a separate
+  model, for scarce tops on three and four rows, and for one on five.
 - The elimination is right, and every top that's accepted gets its puzzles. At the roomy top of
   every height, each level has enough pyramids for 40 pupils and 3 spares without any luck.
 - No top below the smallest has three fair puzzles. `stet run slow/smallest_tops.stet` tries every

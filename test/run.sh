@@ -65,7 +65,7 @@ code=0
 grep -q 'week/class.html' message
 [ -f week/adding.svg ]
 
-# The longest search for a free pyramid, and a class with far more questions than there are pyramids.
+# The longest search for a free pyramid, and a class with far more questions than pyramids.
 "$PROGRAM" --rows 8 --out tight 163 163 163 > printed
 grep -q '>163<' tight/unknown-3.svg
 "$PROGRAM" --rows 3 --out crowded --class full.txt --spares $(seq 300 | sed 's/.*/16/') > printed
