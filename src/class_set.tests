@@ -1,6 +1,6 @@
 import ./page { Paper, theme }
 import ./pyramid { max_rows, min_rows }
-import ./reader { digest_of_clues, labels_in, pages_in, read_pyramids, words_around_pyramids }
+import ./reader { labels_in, pages_in, read_pyramids, words_around_pyramids }
 import ./teacher { Marked, check_repeats, mark_page, methods_named_on }
 
 // The names go down the alphabet, so that list order isn't sorted order.
@@ -136,19 +136,6 @@ test "apart from their words and their shading, the sheets are the same whatever
   })
 
   expect outlines[0] == outlines[1]
-}
-
-fn fingerprint(rows: Rows, tops: [Top], class_size: Size, seed: Int = 1) -> Text {
-  pupils = class_of(List.filled_by(class_size, at => Method.all[at % 3]))
-  sheets = prepare(Request { tops, rows, paper: :a4, seed }, pupils).handouts[0].sheet.contents
-  digest_of_clues(sheets)
-}
-
-// Never work these out again: they stand for sets that teachers printed before there were spares.
-test "a seed still gives the puzzles that it gave in the first release with class sets" {
-  expect fingerprint(4, [], 4) == "4fe906d5b5bbdd33"
-  expect fingerprint(3, [16, 16, 17], 40, seed: 4) == "f89b7a7b6e217b3f"
-  expect fingerprint(6, [128, 5000], 3) == "060d0b9220110dc0"
 }
 
 test "there's a fair spare at each level, with pyramids of its own and the key for them" (

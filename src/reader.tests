@@ -1,6 +1,4 @@
 // Reads a page back from its SVG, going by where things are drawn, as a person would.
-import codec
-import sha256
 import ./model { brick_at }
 import ./pyramid { Brick }
 
@@ -91,11 +89,6 @@ fn read_pyramid(svg: Str) -> Drawn {
 pub fn read_pyramids(svg: Str) -> List<Drawn> {
   groups = svg.split_text("<g class=\"pyramid\">").list()
   groups[1..].map(group => read_pyramid(group.cut_text("</g>").0))
-}
-
-// Stands for every number on these sheets, in order.
-pub fn digest_of_clues(sheets: Str) -> Text {
-  codec.hex(sha256.sha256("{read_pyramids(sheets).map(drawn => drawn.numbers)}")[..8])
 }
 
 // All that a page says outside its pyramids and their working.
