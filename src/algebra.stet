@@ -64,7 +64,7 @@ pub spec fn can_add(
   unknown: Brick,
   earlier: [Sum],
 ) -> Bool {
-  sum.brick.level > 0
+  sum.brick.row > 0
     and sum.brick.is_within(rows)
     and is_given(sum.left, sum.brick.left(), written, unknown, earlier)
     and is_given(sum.right, sum.brick.right(), written, unknown, earlier)
@@ -127,7 +127,7 @@ pub fn solve_for(rows: Rows, known: Numbers, unknown: Brick) -> Algebra? {
       }
     }
 
-    if brick.level == 0 or brick == unknown { continue }
+    if brick.row == 0 or brick == unknown { continue }
     left = terms.get(brick.left()) else continue
     right = terms.get(brick.right()) else continue
     sum = Sum { brick, left, right }

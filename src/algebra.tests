@@ -4,11 +4,7 @@ const x = Term { xs: 1, units: 0 }
 
 fn number(units: Int) -> Term { Term { xs: 0, units } }
 
-const corners = [
-  Brick { level: 0, place: 0 },
-  Brick { level: 0, place: 2 },
-  Brick { level: 2, place: 0 },
-]
+const corners = [Brick { row: 0, place: 0 }, Brick { row: 0, place: 2 }, Brick { row: 2, place: 0 }]
 
 test "the three corners lead to 2x + 7 = 17" {
   expect solve_for(3, numbers_in(corners, [3, 5, 4]), brick_at(0, 1)) == Algebra {

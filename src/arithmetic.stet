@@ -32,7 +32,7 @@ pub type Written = SpecMap<Brick, Int>
 // The step fills an empty brick, and both of its numbers are already written in the right bricks.
 pub spec fn can_take(step: Step, rows: Rows, written: Written) -> Bool {
   not written.has(step.brick) and any above: Brick {
-    above.level > 0 and above.is_within(rows) and match step.operation {
+    above.row > 0 and above.is_within(rows) and match step.operation {
       :add => step.brick == above
         and written.get(above.left()) == step.first
         and written.get(above.right()) == step.second
@@ -88,12 +88,12 @@ pub spec fn known_of_three(known: Numbers, above: Brick) -> Int {
 
 pub spec fn has_no_step(rows: Int, known: Numbers) -> Bool {
   every above: Brick {
-    if above.level > 0 and above.is_within(rows) { known_of_three(known, above) != 2 }
+    if above.row > 0 and above.is_within(rows) { known_of_three(known, above) != 2 }
   }
 }
 
 spec fn can_add_at(known: Numbers, above: Brick) -> Bool {
-  above.level > 0 and not known.has(above) and known.has(above.left()) and known.has(above.right())
+  above.row > 0 and not known.has(above) and known.has(above.left()) and known.has(above.right())
 }
 
 spec fn has_no_addition(rows: Rows, known: Numbers) -> Bool {
@@ -142,7 +142,7 @@ pub spec fn ends_at(steps: [Step], rows: Rows, clues: Numbers, reached: Numbers)
 
 // Returns the step that completes a brick and the two beneath it, if just one of them is missing.
 fn step_at(known: Numbers, above: Brick) -> Step? {
-  require above.level > 0
+  require above.row > 0
   claim (result is not none) == (known_of_three(known, above) == 2)
   claim (result is some(step) and step.operation is :add) == can_add_at(known, above)
   claim if result is some(step) {
@@ -197,11 +197,11 @@ fn next_step(rows: Rows, known: Numbers) -> Step? {
     invariant every seen in all[..at] { not can_add_at(known, seen) }
     invariant if subtraction is none {
       every seen in all[..at] {
-        if seen.level > 0 { known_of_three(known, seen) != 2 }
+        if seen.row > 0 { known_of_three(known, seen) != 2 }
       }
     }
 
-    if above.level == 0 { continue }
+    if above.row == 0 { continue }
     step = step_at(known, above) else continue
     if step.operation is :add { return step }
     subtraction = step

@@ -71,8 +71,8 @@ pub fn Wall.bottom(self) -> Int { @y + @rows * @brick_height }
 
 pub fn Wall.area_of(self, brick: Brick) -> Area {
   Area {
-    x: @x + brick.place * @brick_width + brick.level * @brick_width / 2,
-    y: @bottom() - (brick.level + 1) * @brick_height,
+    x: @x + brick.place * @brick_width + brick.row * @brick_width / 2,
+    y: @bottom() - (brick.row + 1) * @brick_height,
     width: @brick_width,
     height: @brick_height,
   }

@@ -11,9 +11,9 @@ pub fn weights(rows: Rows, brick: Brick) -> List<Int> {
   require brick.is_within(rows)
 
   var counts = List.filled(rows, 0), binomial = 1
-  for step in 0..=brick.level {
+  for step in 0..=brick.row {
     counts[brick.place + step] = binomial
-    binomial = binomial * (brick.level - step) / (step + 1)
+    binomial = binomial * (brick.row - step) / (step + 1)
   }
 
   counts
@@ -31,7 +31,7 @@ pub fn weighted_sum(counts: [Int], row: [Int]) -> Int {
 // kept. If it keeps one for each row, they determine the whole pyramid.
 pub fn pick_clues(rows: Rows, candidates: [Brick]) -> List<Clue> {
   // These span the changes to the bottom row that none of the clues would notice.
-  var unnoticed = List.filled_by(rows, at => weights(rows, Brick { level: 0, place: at }))
+  var unnoticed = List.filled_by(rows, at => weights(rows, Brick { row: 0, place: at }))
   var clues = List<Clue>()
   for brick in candidates {
     counts = weights(rows, brick)

@@ -60,9 +60,9 @@ fn brick_bounds(frame: Frame) -> Bounds {
 
 fn check_stacking(drawn: Drawn) {
   for brick, frame in drawn.frames {
-    if brick.level == 0 { continue }
-    left = drawn.frames[brick_at(brick.level - 1, brick.place)]
-    right = drawn.frames[brick_at(brick.level - 1, brick.place + 1)]
+    if brick.row == 0 { continue }
+    left = drawn.frames[brick_at(brick.row - 1, brick.place)]
+    right = drawn.frames[brick_at(brick.row - 1, brick.place + 1)]
     expect left.x + left.width == right.x and frame.y + frame.height == left.y
 
     // It's centered on the joint. An odd width has to be rounded, one way or the other.

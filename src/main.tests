@@ -494,7 +494,7 @@ test "a run that's killed leaves a teacher's own key, or the new one" with scena
 
 fn count_different_pyramids(key: Str) -> Int {
   bottoms = read_pyramids(key).map(drawn => {
-    rows = drawn.numbers.count((brick, _) => brick.level == 0)
+    rows = drawn.numbers.count((brick, _) => brick.row == 0)
     List.filled_by(rows, place => drawn.numbers[brick_at(0, place)])
   })
 

@@ -245,7 +245,7 @@ fn layout(puzzle: Puzzle) -> List<Bool> {
 // The bricks to offer as clues, in order. Adding can't find a brick of the bottom row, so that
 // version has no choice. The others start from the top.
 fn candidates(edit rng: random.Rng, rows: Rows, method: Method) -> List<Brick> {
-  if method is :adding { return bricks(rows).filter(brick => brick.level == 0) }
+  if method is :adding { return bricks(rows).filter(brick => brick.row == 0) }
   var lower = bricks(rows).filter(brick => brick != top_brick(rows))
   rng.shuffle(edit lower)
   [top_brick(rows)] + lower

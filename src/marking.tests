@@ -31,9 +31,9 @@ fn amount_in(side: Str) -> Amount {
 // results.
 fn ways_to_find(brick: Brick, known: Map<Brick, Int>) -> Map<Text, Int> {
   var ways = Map<Text, Int>()
-  for above in all_bricks(max_rows).filter(other => other.level > 0) {
-    left = brick_at(above.level - 1, above.place)
-    right = brick_at(above.level - 1, above.place + 1)
+  for above in all_bricks(max_rows).filter(other => other.row > 0) {
+    left = brick_at(above.row - 1, above.place)
+    right = brick_at(above.row - 1, above.place + 1)
     for (found, first, sign, second) in [
       (above, left, "+", right),
       (left, above, "−", right),
@@ -82,8 +82,8 @@ fn Pupil.follow_algebra(edit self, letter: Str) {
   // Each sum is of the two bricks beneath its own, whatever x turns out to be.
   var sides = @next_line().split_text(" = ").map(side => "{side}")
   while @letters.get(sides[0]) is some(brick) {
-    left = amounts[brick_at(brick.level - 1, brick.place)]
-    sum = left.plus(amounts[brick_at(brick.level - 1, brick.place + 1)])
+    left = amounts[brick_at(brick.row - 1, brick.place)]
+    sum = left.plus(amounts[brick_at(brick.row - 1, brick.place + 1)])
     expect not amounts.has(brick) and sides.size > 1
     expect sides[1..].all(side => amount_in(side) == sum)
     amounts[brick] = sum
@@ -92,8 +92,8 @@ fn Pupil.follow_algebra(edit self, letter: Str) {
 
   // The equation is of two neighbors, and the known brick that rests on them.
   [left, right] = sides[0].split_text(" + ").map(name => @letters[name]) else panic("not a pair")
-  total = @known[brick_at(left.level + 1, left.place)]
-  expect right == brick_at(left.level, left.place + 1) and sides[1..] == ["{total}"]
+  total = @known[brick_at(left.row + 1, left.place)]
+  expect right == brick_at(left.row, left.place + 1) and sides[1..] == ["{total}"]
   sum = amounts[left].plus(amounts[right])
   written_out = @next_line().strip_suffix(" = {total}").map(amount_in)
   expect written_out == sum
@@ -142,9 +142,9 @@ pub fn follow_advice(rows: Int, clues: Map<Brick, Int>, marked: Brick) -> List<(
   var amounts = Map.of_pairs(known.map((brick, units) => (brick, Amount { xs: 0, units })))
   amounts[marked] = Amount { xs: 1, units: 0 }
   var equations = List<(Brick, Text)>()
-  for brick in all_bricks(rows).filter(other => other.level > 0) {
-    left = amounts.get(brick_at(brick.level - 1, brick.place)) else continue
-    right = amounts.get(brick_at(brick.level - 1, brick.place + 1)) else continue
+  for brick in all_bricks(rows).filter(other => other.row > 0) {
+    left = amounts.get(brick_at(brick.row - 1, brick.place)) else continue
+    right = amounts.get(brick_at(brick.row - 1, brick.place + 1)) else continue
     sum = left.plus(right)
     if known.get(brick) is some(total) {
       if sum.xs > 0 { equations.push((brick, "{sum.xs}x + {sum.units} = {total}")) }

@@ -1,12 +1,12 @@
 // A slow, plain model of pyramids, written from the spec. It calls none of the program's code.
 import ./pyramid { Brick }
 
-pub fn brick_at(level: Size, place: Size) -> Brick { Brick { level, place } }
+pub fn brick_at(row: Size, place: Size) -> Brick { Brick { row, place } }
 
 pub fn all_bricks(rows: Int) -> List<Brick> {
   var all = List<Brick>()
-  for level in 0..rows {
-    for place in 0..rows - level { all.push(brick_at(level, place)) }
+  for row in 0..rows {
+    for place in 0..rows - row { all.push(brick_at(row, place)) }
   }
 
   all
@@ -14,9 +14,9 @@ pub fn all_bricks(rows: Int) -> List<Brick> {
 
 // The number in a brick of the pyramid that stands on this row.
 pub fn number_in(brick: Brick, bottom: [Int]) -> Int {
-  if brick.level == 0 { return bottom[brick.place] }
-  number_in(brick_at(brick.level - 1, brick.place), bottom)
-    + number_in(brick_at(brick.level - 1, brick.place + 1), bottom)
+  if brick.row == 0 { return bottom[brick.place] }
+  number_in(brick_at(brick.row - 1, brick.place), bottom)
+    + number_in(brick_at(brick.row - 1, brick.place + 1), bottom)
 }
 
 // Every way to choose this many of the bricks.
@@ -57,9 +57,9 @@ pub fn numbers_in(shown: [Brick], bottom: [Int]) -> Map<Brick, Int> {
 pub fn reach(rows: Int, shown: [Brick], may_subtract: Bool) -> Set<Brick> {
   var known = Set.of(shown)
   for _ in all_bricks(rows) {
-    for above in all_bricks(rows).filter(brick => brick.level > 0) {
-      left = brick_at(above.level - 1, above.place)
-      right = brick_at(above.level - 1, above.place + 1)
+    for above in all_bricks(rows).filter(brick => brick.row > 0) {
+      left = brick_at(above.row - 1, above.place)
+      right = brick_at(above.row - 1, above.place + 1)
       if known.has(left) and known.has(right) { known.add(above) }
       if may_subtract and known.has(above) and known.has(left) { known.add(right) }
       if may_subtract and known.has(above) and known.has(right) { known.add(left) }

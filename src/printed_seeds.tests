@@ -12,7 +12,7 @@ import ./solver { Method }
 
 // The digests were taken of this very text, so it mustn't change.
 fn spelled_out(clues: Numbers) -> Text {
-  entries = clues.map((at, number) => "Brick \{ level: {at.level}, place: {at.place} }: {number}")
+  entries = clues.map((at, number) => "Brick \{ level: {at.row}, place: {at.place} }: {number}")
   "Map \{ {entries.join(", ")} }"
 }
 

@@ -58,8 +58,8 @@ fn frames_in(svg: Str) -> Map<Brick, Frame> {
   })
 
   Map.of(all, frame => {
-    level = Set.of(all.filter(other => other.y > frame.y).map(other => other.y)).size
-    (brick_at(level, all.count(other => other.y == frame.y and other.x < frame.x)), frame)
+    row = Set.of(all.filter(other => other.y > frame.y).map(other => other.y)).size
+    (brick_at(row, all.count(other => other.y == frame.y and other.x < frame.x)), frame)
   })
 }
 

@@ -61,7 +61,7 @@ fn random_stock(edit rng: random.Rng, rows: Rows, top: Top, method: Method, want
 
 // Every set of bricks that may be revealed: the bottom row for adding, or else the top and others.
 fn all_patterns(rows: Rows, method: Method) -> List<List<Brick>> {
-  if method is :adding { return [bricks(rows).filter(brick => brick.level == 0)] }
+  if method is :adding { return [bricks(rows).filter(brick => brick.row == 0)] }
   var patterns: List<List<Brick>> = [[top_brick(rows)]]
   for brick in bricks(rows).filter(lower => lower != top_brick(rows)) {
     patterns += patterns.filter(shown => shown.size < rows).map(shown => shown + [brick])

@@ -33,7 +33,7 @@ fn check_advice(rows: Int, puzzle: Drawn, answer: Drawn) {
   pair_at = lines.find_where(line => line.cut('=').0.has('+')) else panic("it has an equation")
   left = answer.letters[lines[pair_at].cut(' ').0]
   expect follow_advice(rows, puzzle.numbers, puzzle.letters["x"])
-    == [(brick_at(left.level + 1, left.place), copy lines[pair_at + 2])]
+    == [(brick_at(left.row + 1, left.place), copy lines[pair_at + 2])]
 }
 
 // A puzzle that passed, and the method that its clues call for.

@@ -7,7 +7,7 @@ import ./solver { Method }
 pub data Pattern { shown: List<Brick>, least_bottom: List<Int> }
 
 pub fn pattern(rows: Rows, method: Method) -> Pattern {
-  bottom_row = List.filled_by(rows, place => Brick { level: 0, place })
+  bottom_row = List.filled_by(rows, place => Brick { row: 0, place })
   match method {
     :adding => Pattern { shown: bottom_row, least_bottom: List.filled(rows, 1) }
     :backward => Pattern {
@@ -16,7 +16,7 @@ pub fn pattern(rows: Rows, method: Method) -> Pattern {
     }
     :unknown => {
       (places, least_bottom) = unknown_pattern(rows)
-      lower = places.map(((level, place)) => Brick { level, place })
+      lower = places.map(((row, place)) => Brick { row, place })
       Pattern { shown: [top_brick(rows)] + lower, least_bottom }
     }
   }
@@ -33,7 +33,7 @@ table backward_corner(rows: Rows) -> Int {
   8 => 36
 }
 
-// The level and place of each clue below the top, and the least bottom row. No pattern that needs
+// The row and place of each clue below the top, and the least bottom row. No pattern that needs
 // an unknown has a lower top.
 table unknown_pattern(rows: Rows) -> (List<(Size, Size)>, List<Int>) {
   3 => ([(0, 0), (0, 2)], [1, 2, 1])
