@@ -3,9 +3,9 @@ import ./class_set
 import ./lesson { Handout, Request }
 import ./page_file { PageFile }
 import ./reader { pages_in }
-import ./solver { Method }
+import ./solver { Level }
 
-fn set_for(pupil: Str, level: Method, paper: Paper, seed: Int) -> Handout {
+fn set_for(pupil: Str, level: Level, paper: Paper, seed: Int) -> Handout {
   pupils = [Pupil { name: pupil, level }, Pupil { name: "Zoë", level: :unknown }]
   request = Request { tops: [1000, 2000, 3000], rows: 4, paper, seed }
   class_set.prepare(request, pupils).handouts[0]
@@ -25,7 +25,7 @@ fn check_known(made: Handout) {
 
 test "each class file is known under its own name, and not under the other's" (
   pupil: Text,
-  level: Method,
+  level: Level,
   paper: Paper,
   seed: Int,
 ) {
@@ -70,7 +70,7 @@ test "nor is an empty file, a part of one, or any other text" (other: Text, at: 
 }
 
 test "a pupil's key that a teacher has cut out isn't taken for a lesson's page" {
-  file = PageFile { method: :adding, kind: :key, number: 1 }
+  file = PageFile { level: :adding, kind: :key, number: 1 }
   expect not file.is_drawn_in(pages_in(sample.key.contents)[0])
 }
 

@@ -1,11 +1,11 @@
 // Reads a teacher's list of pupils, as it's typed or as a spreadsheet exports it.
 import unicode
-import ./solver { Method }
+import ./solver { Level }
 
 pub const max_pupils = 40
 pub const max_name_chars = 40
 
-pub data Pupil { name: Text, level: Method }
+pub data Pupil { name: Text, level: Level }
 
 pub table Fault | message: LogLine {
   not_utf8      | "it isn't UTF-8 text"
@@ -48,7 +48,7 @@ pub fn parse(list: [u8]) -> List<Pupil> {
     is_first = false
     if is_heading { continue }
 
-    level = Method.from_name(level_name) else fail BadList.bad_line(at + 1, :no_level)
+    level = Level.from_name(level_name) else fail BadList.bad_line(at + 1, :no_level)
     name = name_in(name_cell)
     if refusal(name, pupils) is some(fault) { fail BadList.bad_line(at + 1, fault) }
     pupils.push(Pupil { name, level })

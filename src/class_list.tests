@@ -73,7 +73,7 @@ test "a class has from 1 to 40 pupils" {
   expect parse("Name, Level\n{numbered_pupils(41)}") fails :bad_line(42, :too_many)
 }
 
-test "any name that a spreadsheet quotes comes back as written" (middle: Text, level: Method) {
+test "any name that a spreadsheet quotes comes back as written" (middle: Text, level: Level) {
   chars = middle.char_list().filter(char => Int(char) is 0x20..=0x7e | 0xa0..=0x10ffff)
   name = "A{chars.first_items(38).map(char => "{char}").join("")}z"
   expect parse("\"{name.replace(`"`, `""`)}\",{level.name}\r\n") == [Pupil { name, level }]

@@ -5,18 +5,18 @@ import ./class_file
 import ./class_list { Pupil, max_pupils }
 import ./key
 import ./lesson { File, Handout, Lesson, Request, choose_tops, grid_for }
-import ./maker { Maker, Top, is_version, roomy_top }
+import ./maker { Maker, Top, is_made_for, roomy_top }
 import ./page { Grid, Owner, Page }
 import ./puzzle { Puzzle }
 import ./pyramid { Rows }
 import ./repeats { Plan }
 import ./sheet
-import ./solver { Method }
+import ./solver { Level }
 
 pub type NoRoomForClass { pub top: Top, pub rows: Rows }
 
 // A place in the class, for a pupil on the list or for whoever is handed a spare.
-data Seat { owner: Owner, level: Method }
+data Seat { owner: Owner, level: Level }
 
 // A seat, and its puzzle for each top.
 data Assignment { seat: Seat, puzzles: List<Puzzle> }
@@ -74,7 +74,7 @@ pub fn pages_for_each(rows: Rows, tops: [Top]) -> Int {
 // There's one at each level, with a number of its own that's not a pupil's name.
 spec fn are_spares(seats: [Seat], pupils: [Pupil]) -> Bool {
   seats.size == 3
-    and (every level: Method {
+    and (every level: Level {
       any seat in seats { seat.level == level }
     })
     and every at, seat in seats {
@@ -88,7 +88,7 @@ spec fn are_spares(seats: [Seat], pupils: [Pupil]) -> Bool {
 fn spare_seats(pupils: [Pupil], seed: Int) -> List<Seat> {
   claim are_spares(result, pupils)
 
-  var levels = Method.all.list(), rng = random.new(seed)
+  var levels = Level.all.list(), rng = random.new(seed)
   rng.shuffle(edit levels)
 
   var seats = List<Seat>(), number = 0
@@ -109,7 +109,7 @@ spec fn suits(assignments: [Assignment], seats: [Seat], rows: Rows, tops: [Top])
     assignment.seat == seats[at]
       and assignment.puzzles.size == tops.size
       and every question, puzzle in assignment.puzzles {
-        is_version(puzzle, rows, tops[question], seats[at].level)
+        is_made_for(puzzle, rows, tops[question], seats[at].level)
       }
   }
 }
@@ -187,12 +187,12 @@ fn draw_class(request: Request, seats: [Seat], assignments: [Assignment]) -> Sta
 
 fn Stacks.add_seat(edit self, request: Request, grid: Grid, assignment: Assignment) {
   proved require every puzzle in assignment.puzzles {
-    puzzle.pyramid.rows == request.rows and puzzle.solution.method() == assignment.seat.level
+    puzzle.pyramid.rows == request.rows and puzzle.solution.level() == assignment.seat.level
   }
 
   // Each sheet has its seat's owner and level.
   claim before sheet.draw(page, _) {
-    page.owner == assignment.seat.owner and page.method == assignment.seat.level
+    page.owner == assignment.seat.owner and page.level == assignment.seat.level
   }
 
   // Each key has the same name and number as the sheet before it, and is for those very puzzles.
@@ -208,7 +208,7 @@ fn Stacks.add_seat(edit self, request: Request, grid: Grid, assignment: Assignme
   var number = 0
   for on_page in puzzles.chunks(grid.size()) {
     number += 1
-    page = Page { paper, rows, grid, method: seat.level, number, seed, owner: seat.owner }
+    page = Page { paper, rows, grid, level: seat.level, number, seed, owner: seat.owner }
     prove every puzzle in on_page { puzzles.has(puzzle) }
     @sheets.push(sheet.draw(page, on_page.map(puzzle => puzzle.question())))
     @keys.push(key.draw(page, on_page))

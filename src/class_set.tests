@@ -1,18 +1,18 @@
 import ./page { Paper, theme }
 import ./pyramid { max_rows, min_rows }
 import ./reader { labels_in, pages_in, read_pyramids, words_around_pyramids }
-import ./teacher { Marked, check_repeats, mark_page, methods_named_on }
+import ./teacher { Marked, check_repeats, mark_page, levels_named_on }
 
 // The names go down the alphabet, so that list order isn't sorted order.
-fn class_of(levels: [Method]) -> List<Pupil> {
+fn class_of(levels: [Level]) -> List<Pupil> {
   List.filled_by(levels.size, at => Pupil { name: "Pupil <{99 - at}>", level: levels[at] })
 }
 
 // The spares, as a teacher finds them from the keys that follow the pupils'.
 fn spares_in(keys: [Text], pages_each: Int) -> List<Pupil> {
   spares = List.filled_by(3, at => {
-    [named] = methods_named_on(keys[at * pages_each]) else panic("a key has one level")
-    Pupil { name: "Spare {at + 1}", level: Method.from_name(named) else panic("it's a level") }
+    [named] = levels_named_on(keys[at * pages_each]) else panic("a key has one level")
+    Pupil { name: "Spare {at + 1}", level: Level.from_name(named) else panic("it's a level") }
   })
 
   expect Set.of(spares.map(spare => spare.level)).size == 3
@@ -42,8 +42,8 @@ fn mark(request: Request, listed: [Pupil], pages_each: Int, has_spares: Bool = f
     var question = 0
     for number in 1..=pages_each {
       at = place * pages_each + number - 1
-      expect methods_named_on(sheets[at]).is_empty()
-      expect methods_named_on(keys[at]) == [pupil.level.name]
+      expect levels_named_on(sheets[at]).is_empty()
+      expect levels_named_on(keys[at]) == [pupil.level.name]
       expect keys[at].contains(theme(pupil.level).color)
       around = [sheets[at], keys[at]].map(words_around_pyramids)
       expect around[0].has("Name") == (place >= listed.size)
@@ -52,7 +52,7 @@ fn mark(request: Request, listed: [Pupil], pages_each: Int, has_spares: Bool = f
       }
 
       for marked in mark_page(sheets[at], keys[at], request.rows, request.paper) {
-        expect marked.method == pupil.level.name and marked.top == tops[question]
+        expect marked.level == pupil.level.name and marked.top == tops[question]
         expect around.all(words => words.has("{question + 1})"))
         bottoms[question].add(marked.bottom)
         marks[place].push(marked)
@@ -67,7 +67,7 @@ fn mark(request: Request, listed: [Pupil], pages_each: Int, has_spares: Bool = f
   check_repeats(marks)
 }
 
-type Levels = List<Method> where 1 <= it.size <= 3
+type Levels = List<Level> where 1 <= it.size <= 3
 
 test "each pupil has their own fair puzzle, at their level, and the key for it" (
   rows: Rows,
@@ -87,7 +87,7 @@ test "a pupil's pages come together, and are counted from 1" {
 }
 
 test "a full class has room on the tightest top, however often it's asked for" {
-  levels = List.filled_by(40, at => Method.all[at % 3])
+  levels = List.filled_by(40, at => Level.all[at % 3])
   mark(Request { tops: [16, 16, 17], rows: 3, paper: :letter, seed: 5 }, class_of(levels), 1)
 }
 
@@ -112,7 +112,7 @@ test "tops are picked as for a lesson, and typing them in makes the same set" (
 
 fn sheets_for(paper: Paper, seed: Int) -> Text {
   request = Request { tops: [500, 600], rows: 4, paper, seed }
-  prepare(request, class_of(Method.all)).handouts[0].sheet.contents
+  prepare(request, class_of(Level.all)).handouts[0].sheet.contents
 }
 
 test "the paper changes the pages' size, and not their puzzles" {
@@ -143,7 +143,7 @@ test "there's a fair spare at each level, with pyramids of its own and the key f
   top: Top,
   paper: Paper,
   seed: Int,
-  level: Method,
+  level: Level,
 ) {
   request = Request { tops: [max(top, roomy_top(rows))], rows, paper, seed }
   mark(request, class_of([level]), 1, has_spares: true)
@@ -155,8 +155,8 @@ test "a spare's pages come together, and are counted from 1" {
 }
 
 test "a full class leaves room for the spares on the tightest top" {
-  mix = List.filled_by(40, at => Method.all[at % 3])
-  levels = each(mix, List.filled(40, each(Method.all)))
+  mix = List.filled_by(40, at => Level.all[at % 3])
+  levels = each(mix, List.filled(40, each(Level.all)))
   request = Request { tops: [16, 16, 17], rows: 3, paper: :a4, seed: 5 }
   mark(request, class_of(levels), 1, has_spares: true)
 }
@@ -186,7 +186,7 @@ test "asking for spares changes no pupil's pages" (
 
 test "nor does it in a full class, where pyramids are scarce" {
   request = Request { tops: List.filled(7, 16), rows: 3, paper: :a4, seed: 5 }
-  check_pupils_unchanged(request, class_of(List.filled(40, each(Method.all))))
+  check_pupils_unchanged(request, class_of(List.filled(40, each(Level.all))))
 }
 
 test "a spare's number doesn't tell its level" {
@@ -206,13 +206,13 @@ test "the spares skip a number that's a pupil's name" {
 }
 
 test "in a crowded class, no pupil or spare has a pyramid twice while another is free" {
-  mix = List.filled_by(40, at => Method.all[at % 3])
-  levels = each(mix, List.filled(40, Method.unknown), List.filled(25, Method.adding))
+  mix = List.filled_by(40, at => Level.all[at % 3])
+  levels = each(mix, List.filled(40, Level.unknown), List.filled(25, Level.adding))
   request = Request { tops: List.filled(12, 16), rows: 3, paper: :a4, seed: each(1..=3) }
   mark(request, class_of(levels), 2, has_spares: true)
 }
 
 test "nor on four rows, once a class has used most of a top's pyramids" {
   request = Request { tops: List.filled(16, 32), rows: 4, paper: :a4, seed: 1 }
-  mark(request, class_of(List.filled_by(40, at => Method.all[at % 3])), 4, has_spares: true)
+  mark(request, class_of(List.filled_by(40, at => Level.all[at % 3])), 4, has_spares: true)
 }

@@ -16,11 +16,11 @@ const column_gap = 150
 
 pub fn draw(page: Page, puzzles: [Puzzle]) -> Html {
   proved require every puzzle in puzzles {
-    puzzle.pyramid.rows == page.rows and puzzle.solution.method() == page.method
+    puzzle.pyramid.rows == page.rows and puzzle.solution.level() == page.level
   }
 
   cells = List.filled_by(puzzles.size, at => draw_puzzle(page, page.cell(at), puzzles[at]))
-  page.finish(Kind.key.title, theme(page.method), draw_heading(page), cells)
+  page.finish(Kind.key.title, theme(page.level), draw_heading(page), cells)
 }
 
 fn draw_heading(page: Page) -> Html {
@@ -34,7 +34,7 @@ fn draw_heading(page: Page) -> Html {
 }
 
 fn draw_puzzle(page: Page, cell: Area, puzzle: Puzzle) -> Html {
-  colors = theme(page.method)
+  colors = theme(page.level)
   worked = Working.of(puzzle.solution)
   wall = Wall.within(Area { ..cell, height: cell.height * 2 / 5 }, page.rows)
   size = min(wall.number_size(puzzle.pyramid.top()), wall.brick_height * 2 / 5)

@@ -5,7 +5,7 @@ import ./pyramid { Rows, max_rows, min_rows }
 import ./reader { read_pyramids }
 
 fn full_page(rows: Rows, top: Top, paper: Paper) -> Page {
-  Page { paper, rows, grid: Grid.fullest(rows, top), method: :unknown, number: 1, seed: 0 }
+  Page { paper, rows, grid: Grid.fullest(rows, top), level: :unknown, number: 1, seed: 0 }
 }
 
 test "a key has every number, and a letter in each brick that wasn't a clue" {

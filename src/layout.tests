@@ -6,7 +6,7 @@ import ./page { Grid, Page, Paper }
 import ./pyramid { Rows, max_rows, min_rows }
 import ./reader { Drawn, Frame, Label, labels_in, read_pyramids, words_around_pyramids }
 import ./sheet
-import ./solver { Method }
+import ./solver { Level }
 
 // Seven points, in tenths of a millimeter.
 const smallest_type = 25
@@ -104,9 +104,9 @@ test "the longest numbers fit their bricks, on every grid of every height and pa
   fullest = Grid.fullest(rows, top)
   for paper in Paper.all {
     for grid in Set.of(List.filled_by(fullest.size(), fewer => fullest.for_only(fewer + 1))) {
-      for method in Method.all {
-        page = Page { paper, rows, grid, method, number: 1, seed: 0 }
-        puzzle = versions.by(method)
+      for level in Level.all {
+        page = Page { paper, rows, grid, level, number: 1, seed: 0 }
+        puzzle = versions.by(level)
         check_layout(sheet.draw(page, List.filled(grid.size(), puzzle.question())).xml(), paper)
         check_layout(key.draw(page, List.filled(grid.size(), puzzle)).xml(), paper)
       }
@@ -125,7 +125,7 @@ test "the mark is as large as the advice, and leaves room for a number as large 
   fullest = Grid.fullest(rows, top)
   for paper in Paper.all {
     for grid in Set.of(List.filled_by(fullest.size(), fewer => fullest.for_only(fewer + 1))) {
-      page = Page { paper, rows, grid, method: :unknown, number: 1, seed: 0 }
+      page = Page { paper, rows, grid, level: :unknown, number: 1, seed: 0 }
       svg = sheet.draw(page, [question]).xml()
       check_layout(svg, paper)
       [advice, mark] = labels_in(svg).filter(label => label.words.has('x')) else panic("two x's")
@@ -135,14 +135,14 @@ test "the mark is as large as the advice, and leaves room for a number as large 
 }
 
 test "a name is shown as written, and the longest fits, on a sheet and on its key" {
-  (rows, method): (Rows, Method) = (3, each(Method.all))
+  (rows, level): (Rows, Level) = (3, each(Level.all))
   var search = Maker.new(rows, seed: 1)
-  puzzle = copy search.versions(100).by(method)
+  puzzle = copy search.versions(100).by(level)
   longest = ["W", "@", "m", "o", "Щ", "李", "😀", "&"].map(letter => letter.repeat(40))
   for name in longest + ["J", `Tom & <Jo> "O'Neil" &amp;`] {
     for paper in Paper.all {
       grid = Grid.fullest(rows, 100)
-      page = Page { paper, rows, grid, method, number: 1, seed: 0, owner: :pupil(name) }
+      page = Page { paper, rows, grid, level, number: 1, seed: 0, owner: :pupil(name) }
       for svg in [sheet.draw(page, [puzzle.question()]), key.draw(page, [puzzle])] {
         check_layout(svg.text(), paper)
         expect words_around_pyramids(svg.text()).has(name)
@@ -163,15 +163,7 @@ test "a name runs in the direction of its first letter, and ends up at the top r
   var search = Maker.new(3, seed: 1)
   [puzzle] = search.for_class(100, [:adding], []) else panic("there's one sheet")
   grid = Grid.fullest(3, 100)
-  page = Page {
-    paper: :a4,
-    rows: 3,
-    grid,
-    method: :adding,
-    number: 1,
-    seed: 0,
-    owner: :pupil(name),
-  }
+  page = Page { paper: :a4, rows: 3, grid, level: :adding, number: 1, seed: 0, owner: :pupil(name) }
 
   for svg in [sheet.draw(page, [puzzle.question()]), key.draw(page, [puzzle])] {
     check_layout(svg.text(), page.paper)

@@ -1,13 +1,13 @@
 // Turns a teacher's request into finished pages.
 import ./key
-import ./maker { Maker, Top, is_version, roomy_top, smallest_top }
+import ./maker { Maker, Top, is_made_for, roomy_top, smallest_top }
 import ./page { Grid, Page, Paper }
 import ./page_file { PageFile }
 import ./puzzle { Puzzle }
 import ./pyramid { Pyramid, Rows }
 import ./repeats { Plan }
 import ./sheet
-import ./solver { Method }
+import ./solver { Level }
 
 // With no tops, the lesson fills one page with tops of its own.
 pub data Request { tops: List<Top>, rows: Rows, paper: Paper, seed: Int }
@@ -35,24 +35,24 @@ pub fn prepare(request: Request) -> Lesson {
   all_versions = choose_versions(edit search, tops)
   grid = grid_for(rows, tops)
   var handouts = List<Handout>()
-  for place, method in Method.all {
+  for place, level in Level.all {
     var number = 0
     for on_page in all_versions.chunks(grid.size()) {
       number += 1
-      page = Page { paper, rows, grid, method, number, seed }
+      page = Page { paper, rows, grid, level, number, seed }
       puzzles = on_page.map(versions => copy versions[place])
       prove every versions in on_page { all_versions.has(versions) }
       prove every puzzle in puzzles {
-        puzzle.pyramid.rows == rows and puzzle.solution.method() == method
+        puzzle.pyramid.rows == rows and puzzle.solution.level() == level
       }
 
       handouts.push(Handout {
         sheet: File {
-          name: PageFile { method, kind: :sheet, number }.name(),
+          name: PageFile { level, kind: :sheet, number }.name(),
           contents: sheet.draw(page, puzzles.map(puzzle => puzzle.question())).xml(),
         },
         key: File {
-          name: PageFile { method, kind: :key, number }.name(),
+          name: PageFile { level, kind: :key, number }.name(),
           contents: key.draw(page, puzzles).xml(),
         },
       })
@@ -69,8 +69,8 @@ fn choose_versions(edit search: Maker, tops: [Top]) -> List<List<Puzzle>> {
   // Each version has the tops that were asked for, in their order, and pyramids of its own.
   claim if succeeds {
     result.size == tops.size and every at, versions in result {
-      versions.size == Method.all.size and every place, puzzle in versions {
-        is_version(puzzle, old search.rows, tops[at], Method.all[place])
+      versions.size == Level.all.size and every place, puzzle in versions {
+        is_made_for(puzzle, old search.rows, tops[at], Level.all[place])
           and every other in 0..place { versions[other].pyramid != puzzle.pyramid }
       }
     }
@@ -78,8 +78,8 @@ fn choose_versions(edit search: Maker, tops: [Top]) -> List<List<Puzzle>> {
 
   found = tops.map(top => search.versions(top).list())
   prove every at, versions in found {
-    versions.size == Method.all.size and every place, puzzle in versions {
-      is_version(puzzle, search.rows, tops[at], Method.all[place])
+    versions.size == Level.all.size and every place, puzzle in versions {
+      is_made_for(puzzle, search.rows, tops[at], Level.all[place])
     }
   }
 
@@ -89,7 +89,7 @@ fn choose_versions(edit search: Maker, tops: [Top]) -> List<List<Puzzle>> {
     }
   }
 
-  plan = Plan { levels: Method.all.list(), tops, given: List.filled(tops.size, List<Pyramid>()) }
+  plan = Plan { levels: Level.all.list(), tops, given: List.filled(tops.size, List<Pyramid>()) }
   repeats.replace_all(edit search, plan, found)
 }
 

@@ -1,15 +1,15 @@
 import ./pyramid { max_rows, min_rows }
 import ./reader { words_around_pyramids }
-import ./teacher { Marked, check_repeats, mark_page, methods_named_on }
+import ./teacher { Marked, check_repeats, mark_page, levels_named_on }
 
 fn mark_pages(handouts: [Handout], request: Request) {
   rows = request.rows
   var sheets = Map<Text, List<Marked>>()
   for handout in handouts {
     for marked in mark_page(handout.sheet.contents, handout.key.contents, rows, request.paper) {
-      expect methods_named_on(handout.sheet.contents) == [marked.method]
-      expect methods_named_on(handout.key.contents) == [marked.method]
-      sheets.get_or_insert(marked.method, []).push(marked)
+      expect levels_named_on(handout.sheet.contents) == [marked.level]
+      expect levels_named_on(handout.key.contents) == [marked.level]
+      sheets.get_or_insert(marked.level, []).push(marked)
     }
   }
 
@@ -33,17 +33,17 @@ test "so do those that run to several pages" {
   mark(Request { tops, rows, paper: :a4, seed: 1 })
 }
 
-table label_and_advice(method: Method) -> (Str, Str) {
+table label_and_advice(level: Level) -> (Str, Str) {
   :adding   => ("Adding only", "Start at the bottom, and add your way up to the top.")
   :backward => ("Working backward", "If you know a brick and one beneath it, subtract to find the other.")
   :unknown  => ("Using an unknown", "Add and subtract until you get stuck. Then use the brick marked x, and add up to an equation.")
 }
 
-test "each page has its own version's label and advice, and says nothing else" {
+test "each page has its own level's label and advice, and says nothing else" {
   handouts = prepare(Request { tops: [50, 60, 70], rows: 5, paper: :a4, seed: 7 }).handouts
-  method = each(Method.all)
-  (label, advice) = label_and_advice(method)
-  pages = handouts.filter(handout => handout.sheet.name.starts_with(method.name))
+  level = each(Level.all)
+  (label, advice) = label_and_advice(level)
+  pages = handouts.filter(handout => handout.sheet.name.starts_with(level.name))
   endings: List<List<Text>> = [["1)", "2)", "Seed 7 · page 1"], ["3)", "Seed 7 · page 2"]]
   expect pages.size == endings.size
   for at, handout in pages {

@@ -9,7 +9,7 @@ import ./maker { Top, TopTooSmall, roomy_top }
 import ./page { Paper }
 import ./pyramid { Rows }
 import ./saving
-import ./solver { Method }
+import ./solver { Level }
 
 // Makes three sheets of number pyramids: adding only, working backward and using an unknown. Each
 // has a worked key, and one pyramid for each TOP. With no TOP, it picks enough to fill a page.
@@ -49,9 +49,9 @@ fn report_no_room(problem: NoRoomForClass) -> u8 {
 }
 
 fn print_class(pupils: [Pupil], has_spares: Bool, pages_each: Int) {
-  counts = Method.all.map(level => "{level.name} {pupils.count(pupil => pupil.level == level)}")
+  counts = Level.all.map(level => "{level.name} {pupils.count(pupil => pupil.level == level)}")
   Console.print("Pupils: {pupils.size} ({counts.join(", ")})")
-  if has_spares { Console.print("Spares: {Method.all.size}") }
+  if has_spares { Console.print("Spares: {Level.all.size}") }
   Console.print("Pages for each pupil: {pages_each}")
 }
 

@@ -14,7 +14,7 @@ fn tops_on(path: Str, rows: Rows) -> List<Int> {
   read_pyramids(saved(path)).map(drawn => drawn.numbers[brick_at(rows - 1, 0)])
 }
 
-test "it saves the three versions with their keys, and lists them" with scenarios {
+test "it saves a sheet and a key at each level, and lists them" with scenarios {
   with_tool(() => {
     expect run_command("100 60 --seed 7") == CommandResult {
       stdout: """
@@ -123,7 +123,7 @@ fn sheets_folder() -> Map<Text, Text> {
   Map.of(shown, path => (copy path, saved(path)))
 }
 
-// Seed 1 makes two pages of each version and seed 2 makes one, and then this stops seed 2 somehow.
+// Seed 1 makes two pages at each level and seed 2 makes one, and then this stops seed 2 somehow.
 fn check_stopped_run(run: fn(Str) -> CommandResult) {
   with_tool(() => {
     write_file("sheets/adding-3.svg", "<svg/>")
@@ -247,12 +247,12 @@ test "whatever came before, the folder has the last run's pages and the teacher'
   })
 }
 
-// What a run prints when it saves this many pages of each version.
+// What a run prints when it saves this many pages at each level.
 fn listing(tops: Str, seed: Int, folder: Str, pages: Int) -> Text {
   var printed = "Tops: {tops}\nSeed: {seed}\n"
-  for version in ["adding", "backward", "unknown"] {
+  for level in ["adding", "backward", "unknown"] {
     for suffix in ["", "-2", "-3"][..pages] {
-      printed.add("{folder}/{version}{suffix}.svg\n{folder}/{version}-key{suffix}.svg\n")
+      printed.add("{folder}/{level}{suffix}.svg\n{folder}/{level}-key{suffix}.svg\n")
     }
   }
 

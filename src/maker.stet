@@ -7,7 +7,7 @@ import ./class_list { max_pupils }
 import ./elimination { Clue, pick_clues, weighted_sum, weights }
 import ./puzzle { Puzzle }
 import ./pyramid { Brick, Pyramid, Rows, bricks, top_brick }
-import ./solver { Method }
+import ./solver { Level }
 import ./tight
 
 // A longer number wouldn't be legible on a brick of the tallest pyramid.
@@ -18,14 +18,14 @@ pub const shortlist_size = 20
 const max_attempts = 50_000
 
 // A full class, and a spare at each level.
-pub const max_sheets = max_pupils + Method.all.size
+pub const max_sheets = max_pupils + Level.all.size
 
 pub type Top = Int where 1 <= it <= max_top
 
 pub data Versions { adding: Puzzle, backward: Puzzle, unknown: Puzzle }
 
-pub fn Versions.by(self, method: Method) -> read Puzzle {
-  match method {
+pub fn Versions.by(self, level: Level) -> read Puzzle {
+  match level {
     :adding => @adding
     :backward => @backward
     :unknown => @unknown
@@ -34,8 +34,8 @@ pub fn Versions.by(self, method: Method) -> read Puzzle {
 
 pub fn Versions.list(self) -> List<Puzzle> { [@adding, @backward, @unknown] }
 
-pub spec fn is_version(puzzle: Puzzle, rows: Rows, top: Top, method: Method) -> Bool {
-  puzzle.pyramid.rows == rows and puzzle.pyramid.top() == top and puzzle.solution.method() == method
+pub spec fn is_made_for(puzzle: Puzzle, rows: Rows, top: Top, level: Level) -> Bool {
+  puzzle.pyramid.rows == rows and puzzle.pyramid.top() == top and puzzle.solution.level() == level
 }
 
 pub type TopTooSmall { pub top: Top, pub rows: Rows }
@@ -82,7 +82,7 @@ pub fn Maker.any_tops(edit self, count: Size) -> List<Top> {
 
 pub fn Maker.versions(edit self, top: Top) -> Versions {
   claim if succeeds {
-    every method: Method { is_version(result.by(method), @rows, top, method) }
+    every level: Level { is_made_for(result.by(level), @rows, top, level) }
   }
 
   claim @rows == old @rows
@@ -92,7 +92,7 @@ pub fn Maker.versions(edit self, top: Top) -> Versions {
 
   // Pupils who sit side by side never have the same pyramid for the same question.
   claim if succeeds {
-    every one: Method, other: Method {
+    every one: Level, other: Level {
       if one != other { result.by(one).pyramid != result.by(other).pyramid }
     }
   }
@@ -108,10 +108,10 @@ pub fn Maker.versions(edit self, top: Top) -> Versions {
 
 // One question for a class: a puzzle for each sheet, at that sheet's level. `given` are the
 // pyramids that others in the class already have for it.
-pub fn Maker.for_class(edit self, top: Top, levels: [Method], given: [Pyramid]) -> List<Puzzle> {
+pub fn Maker.for_class(edit self, top: Top, levels: [Level], given: [Pyramid]) -> List<Puzzle> {
   require top >= roomy_top(@rows) and given.size + levels.size <= max_sheets
   claim result.size == levels.size and @rows == old @rows
-  claim every at, puzzle in result { is_version(puzzle, @rows, top, levels[at]) }
+  claim every at, puzzle in result { is_made_for(puzzle, @rows, top, levels[at]) }
   claim every at, puzzle in result {
     every earlier in 0..at { result[earlier].pyramid != puzzle.pyramid }
   }
@@ -131,20 +131,20 @@ pub fn Maker.for_class(edit self, top: Top, levels: [Method], given: [Pyramid]) 
 }
 
 // `neighbors` are the pyramids that the other versions have in this place on the page.
-fn Maker.search(edit self, top: Top, method: Method, neighbors: [Pyramid]) -> Puzzle {
+fn Maker.search(edit self, top: Top, level: Level, neighbors: [Pyramid]) -> Puzzle {
   require top >= smallest_top(@rows)
-  claim is_version(result, @rows, top, method) and not neighbors.has(result.pyramid)
+  claim is_made_for(result, @rows, top, level) and not neighbors.has(result.pyramid)
   claim @rows == old @rows
 
-  var shortlist = random_puzzles(edit @rng, @rows, top, method)
+  var shortlist = random_puzzles(edit @rng, @rows, top, level)
   loop {
-    invariant every puzzle in shortlist { is_version(puzzle, @rows, top, method) }
+    invariant every puzzle in shortlist { is_made_for(puzzle, @rows, top, level) }
 
     shortlist.retain(puzzle => not neighbors.has(puzzle.pyramid))
     if not shortlist.is_empty() { break }
 
     // Even on the smallest top, some of these differ from the neighbors, so the loop ends.
-    shortlist = List.filled_by(shortlist_size, _ => tight_puzzle(edit @rng, @rows, top, method))
+    shortlist = List.filled_by(shortlist_size, _ => tight_puzzle(edit @rng, @rows, top, level))
   }
 
   @pick_best(shortlist)
@@ -161,48 +161,48 @@ pub fn Maker.pick_best(edit self, shortlist: [Puzzle]) -> Puzzle {
 }
 
 // Fair puzzles on random patterns of clues. With a small top, it may find few or none.
-fn random_puzzles(edit rng: random.Rng, rows: Rows, top: Top, method: Method) -> List<Puzzle> {
+fn random_puzzles(edit rng: random.Rng, rows: Rows, top: Top, level: Level) -> List<Puzzle> {
   require top >= smallest_top(rows)
-  claim every puzzle in result { is_version(puzzle, rows, top, method) }
+  claim every puzzle in result { is_made_for(puzzle, rows, top, level) }
 
   ones = List.filled(rows, 1)
   var found = List<Puzzle>()
   for _ in 0..max_attempts {
     pyramid = random_pyramid(edit rng, rows, ones, top)
-    clues = pick_clues(rows, candidates(edit rng, rows, method))
-    if fair_puzzle(pyramid, clues, method) is some(puzzle) { found.push(puzzle) }
+    clues = pick_clues(rows, candidates(edit rng, rows, level))
+    if fair_puzzle(pyramid, clues, level) is some(puzzle) { found.push(puzzle) }
     if found.size == shortlist_size { break }
   }
 
   found
 }
 
-// Returns none unless the clues are fair, and call for this method.
-fn fair_puzzle(pyramid: Pyramid, clues: [Clue], method: Method) -> Puzzle? {
+// Returns none unless the clues are fair, and call for this level.
+fn fair_puzzle(pyramid: Pyramid, clues: [Clue], level: Level) -> Puzzle? {
   puzzle = try Puzzle.new(pyramid, clues)
-  if puzzle.solution.method() == method { puzzle } else { none }
+  if puzzle.solution.level() == level { puzzle } else { none }
 }
 
 // A puzzle on a pattern that's known to be fair, for when the random ones won't do.
-fn tight_puzzle(edit rng: random.Rng, rows: Rows, top: Top, method: Method) -> Puzzle {
+fn tight_puzzle(edit rng: random.Rng, rows: Rows, top: Top, level: Level) -> Puzzle {
   require top >= smallest_top(rows)
-  claim is_version(result, rows, top, method)
+  claim is_made_for(result, rows, top, level)
 
-  pattern = tight.pattern(rows, method)
+  pattern = tight.pattern(rows, level)
   pyramid = random_pyramid(edit rng, rows, pattern.least_bottom, top)
   puzzle = Puzzle.new(pyramid, pick_clues(rows, pattern.shown)) else panic("the pattern is fair")
-  if puzzle.solution.method() != method { panic("the pattern calls for this method") }
+  if puzzle.solution.level() != level { panic("the pattern calls for this level") }
   puzzle
 }
 
 // A class can use most of the pyramids that a top has, so this goes through them in order, and
 // leaves nothing to luck. Varying the first two numbers and the last is enough: with a roomy top,
 // that gives each level `max_sheets` of them, so the others can't have taken them all.
-fn first_free_puzzle(rows: Rows, top: Top, method: Method, taken: [Pyramid]) -> Puzzle {
+fn first_free_puzzle(rows: Rows, top: Top, level: Level, taken: [Pyramid]) -> Puzzle {
   require top >= roomy_top(rows) and taken.size < max_sheets
-  claim is_version(result, rows, top, method) and not taken.has(result.pyramid)
+  claim is_made_for(result, rows, top, level) and not taken.has(result.pyramid)
 
-  pattern = tight.pattern(rows, method)
+  pattern = tight.pattern(rows, level)
   clues = pick_clues(rows, pattern.shown)
   counts = weights(rows, top_brick(rows))
   for second in 1..top {
@@ -215,7 +215,7 @@ fn first_free_puzzle(rows: Rows, top: Top, method: Method, taken: [Pyramid]) -> 
       if taken.has(pyramid) { continue }
       puzzle = Puzzle.new(pyramid, clues) else continue
       if pyramid.top() != top { panic("the weights give the top") }
-      if puzzle.solution.method() != method { panic("the pattern calls for this method") }
+      if puzzle.solution.level() != level { panic("the pattern calls for this level") }
       return puzzle
     }
   }
@@ -227,7 +227,7 @@ fn first_free_puzzle(rows: Rows, top: Top, method: Method, taken: [Pyramid]) -> 
 fn Maker.dullness(self, puzzle: Puzzle) -> (Bool, Bool, Bool, Int) {
   numbers = puzzle.solution.numbers.values()
   steps = puzzle.solution.opening
-  is_mostly_adding = puzzle.solution.method() is :backward
+  is_mostly_adding = puzzle.solution.level() is :backward
     and 2 * steps.count(step => step.operation is :add) > steps.size
   (
     @used_bottoms.has(puzzle.pyramid.bottom()),
@@ -244,8 +244,8 @@ fn layout(puzzle: Puzzle) -> List<Bool> {
 
 // The bricks to offer as clues, in order. Adding can't find a brick of the bottom row, so that
 // version has no choice. The others start from the top.
-fn candidates(edit rng: random.Rng, rows: Rows, method: Method) -> List<Brick> {
-  if method is :adding { return bricks(rows).filter(brick => brick.row == 0) }
+fn candidates(edit rng: random.Rng, rows: Rows, level: Level) -> List<Brick> {
+  if level is :adding { return bricks(rows).filter(brick => brick.row == 0) }
   var lower = bricks(rows).filter(brick => brick != top_brick(rows))
   rng.shuffle(edit lower)
   [top_brick(rows)] + lower

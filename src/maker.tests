@@ -1,21 +1,21 @@
 import ./pyramid { max_rows, min_rows }
-import ./model { all_bricks, all_rows, brick_at, choices, is_basis, method_for, needs_every_clue }
+import ./model { all_bricks, all_rows, brick_at, choices, is_basis, level_for, needs_every_clue }
 import ./model { fair_bottoms, number_in, numbers_in }
 
-fn check_version(puzzle: Puzzle, rows: Rows, top: Top, method: Method) {
+fn check_puzzle(puzzle: Puzzle, rows: Rows, top: Top, level: Level) {
   shown = puzzle.clues.keys()
   expect number_in(top_brick(rows), puzzle.pyramid.bottom()) == top
   expect puzzle.clues == numbers_in(shown, puzzle.pyramid.bottom())
   expect is_basis(rows, shown)
-  expect method_for(rows, shown) == method.name
-  expect shown.has(top_brick(rows)) == (method != :adding)
+  expect level_for(rows, shown) == level.name
+  expect shown.has(top_brick(rows)) == (level != :adding)
 }
 
 fn check_versions(rows: Rows, top: Top, seed: Int) {
   var maker = Maker.new(rows, seed)
   versions = maker.versions(top)
-  for method in Method.all { check_version(versions.by(method), rows, top, method) }
-  expect Set.of(Method.all.map(method => copy versions.by(method).pyramid.bottom())).size == 3
+  for level in Level.all { check_puzzle(versions.by(level), rows, top, level) }
+  expect Set.of(Level.all.map(level => copy versions.by(level).pyramid.bottom())).size == 3
 }
 
 test "the three versions share the top, differ beneath it, and earn their labels" (
@@ -33,13 +33,13 @@ test "the smallest roomy top and the largest top work at every height" {
 
 test "the tight patterns are fair and earn their labels, with any top that's accepted" (
   rows: Rows,
-  method: Method,
+  level: Level,
   top: Top,
   seed: Int,
 ) {
   var rng = random.new(seed)
   for accepted in [smallest_top(rows), max(top, smallest_top(rows))] {
-    check_version(tight_puzzle(edit rng, rows, accepted, method), rows, accepted, method)
+    check_puzzle(tight_puzzle(edit rng, rows, accepted, level), rows, accepted, level)
   }
 }
 
@@ -51,14 +51,14 @@ test "the smallest top in the README works at every height, and the one below it
   expect maker.versions(smallest - 1) fails TopTooSmall { .. }
 }
 
-// Whether any fair puzzle with this top shows it, and calls for this method.
-fn is_possible(rows: Rows, top: Top, method: Method) -> Bool {
+// Whether any fair puzzle with this top shows it, and calls for this level.
+fn is_possible(rows: Rows, top: Top, level: Level) -> Bool {
   bottoms = all_rows(rows, top)
   with_top = bottoms.filter(bottom => number_in(top_brick(rows), bottom) == top)
   choices(all_bricks(rows), rows).any(
     shown => shown.has(top_brick(rows))
       and is_basis(rows, shown)
-      and method_for(rows, shown) == method.name
+      and level_for(rows, shown) == level.name
       and with_top.any(bottom => needs_every_clue(numbers_in(shown, bottom), bottoms))
   )
 }
@@ -93,7 +93,7 @@ test "the three versions differ beneath the top, even once a run has used every 
   var maker = Maker.new(3, seed: each(0..10))
   for _ in 0..12 {
     versions = maker.versions(10)
-    expect Set.of(Method.all.map(method => copy versions.by(method).pyramid.bottom())).size == 3
+    expect Set.of(Level.all.map(level => copy versions.by(level).pyramid.bottom())).size == 3
   }
 }
 
@@ -109,7 +109,7 @@ test "the unknown version never takes the only pyramid of a tight backward puzzl
   expect pyramid.top() == smallest_top(rows)
   for lower in choices(all_bricks(rows).filter(brick => brick != top_brick(rows)), rows - 1) {
     puzzle = Puzzle.new(pyramid, pick_clues(rows, [top_brick(rows)] + lower)) else continue
-    expect puzzle.solution.method() == :backward
+    expect puzzle.solution.level() == :backward
   }
 }
 
@@ -155,8 +155,8 @@ test "with room to choose, backward is at least half subtraction, and no number 
   for top in [300, 400] {
     versions = maker.versions(top)
     expect 2 * subtractions_in(versions.backward) >= all_bricks(rows).size - rows
-    for method in Method.all {
-      expect Set.of(versions.by(method).solution.numbers.values()).size == all_bricks(rows).size
+    for level in Level.all {
+      expect Set.of(versions.by(level).solution.numbers.values()).size == all_bricks(rows).size
     }
   }
 }
@@ -166,7 +166,7 @@ test "a run uses no bottom row twice while there are plenty" {
   var maker = Maker.new(3, seed: each(0..5)), bottoms = Set<List<Int>>()
   for _ in 0..6 {
     versions = maker.versions(20)
-    for method in Method.all { bottoms.add(versions.by(method).pyramid.bottom()) }
+    for level in Level.all { bottoms.add(versions.by(level).pyramid.bottom()) }
   }
 
   expect bottoms.size == 18
@@ -181,17 +181,17 @@ test "a run uses no pattern of gaps twice while there are plenty" {
 
 test "on three rows, only the corners need an unknown" {
   patterns = choices(all_bricks(3), 3).filter(shown => is_basis(3, shown))
-  expect patterns.filter(shown => method_for(3, shown) == "unknown")
+  expect patterns.filter(shown => level_for(3, shown) == "unknown")
     == [[brick_at(2, 0), brick_at(0, 2), brick_at(0, 0)].list()]
 }
 
-fn check_class(puzzles: [Puzzle], rows: Rows, top: Top, levels: [Method]) {
+fn check_class(puzzles: [Puzzle], rows: Rows, top: Top, levels: [Level]) {
   expect puzzles.size == levels.size
-  for at, puzzle in puzzles { check_version(puzzle, rows, top, levels[at]) }
+  for at, puzzle in puzzles { check_puzzle(puzzle, rows, top, levels[at]) }
   expect Set.of(puzzles.map(puzzle => copy puzzle.pyramid.bottom())).size == levels.size
 }
 
-type Levels = List<Method> where it.size <= 4
+type Levels = List<Level> where it.size <= 4
 
 test "each pupil gets a pyramid of their own, at their level" (
   rows: Rows,
@@ -205,7 +205,7 @@ test "each pupil gets a pyramid of their own, at their level" (
 }
 
 test "so does a full class of any mix, where there are only 49 pyramids" (
-  levels: [Method; 40],
+  levels: [Level; 40],
   seed: Int,
 ) {
   var maker = Maker.new(3, seed)
@@ -214,7 +214,7 @@ test "so does a full class of any mix, where there are only 49 pyramids" (
 
 test "and a full class that's all at one level, time after time" {
   rows: Rows = each(3, 4)
-  levels = List.filled(40, each(Method.all))
+  levels = List.filled(40, each(Level.all))
   var maker = Maker.new(rows, seed: 1)
   for _ in 0..3 {
     check_class(maker.for_class(roomy_top(rows), levels, []), rows, roomy_top(rows), levels)
@@ -222,26 +222,26 @@ test "and a full class that's all at one level, time after time" {
 }
 
 test "three more still get their own, after a full class has taken 40 of the 49" (
-  mix: [Method; 40],
-  only_level: Method?,
+  mix: [Level; 40],
+  only_level: Level?,
   seed: Int,
 ) {
   levels = mix.map(level => only_level else level)
   var maker = Maker.new(3, seed)
   puzzles = maker.for_class(16, levels, [])
-  more = maker.for_class(16, Method.all, puzzles.map(puzzle => puzzle.pyramid))
-  check_class(puzzles + more, 3, 16, levels + Method.all)
+  more = maker.for_class(16, Level.all, puzzles.map(puzzle => puzzle.pyramid))
+  check_class(puzzles + more, 3, 16, levels + Level.all)
 }
 
 // A higher top has at least as many, since raising the last number keeps a puzzle fair.
 test "with no luck at all, each level has 43 pyramids at the roomy top of every height" {
   rows: Rows = each(min_rows..=max_rows)
   top: Top = each(roomy_top(rows), roomy_top(rows) + 1, max_top)
-  method = each(Method.all)
+  level = each(Level.all)
   var taken = List<Pyramid>()
   for _ in 0..43 {
-    puzzle = first_free_puzzle(rows, top, method, taken)
-    if taken.size is 0 | 39 | 42 { check_version(puzzle, rows, top, method) }
+    puzzle = first_free_puzzle(rows, top, level, taken)
+    if taken.size is 0 | 39 | 42 { check_puzzle(puzzle, rows, top, level) }
     taken.push(puzzle.pyramid)
   }
 
@@ -251,22 +251,22 @@ test "with no luck at all, each level has 43 pyramids at the roomy top of every 
 test "on three and four rows, a stock can hold every pyramid that has a fair puzzle" {
   rows: Rows = each(3, 4)
   top: Top = each(smallest_top(rows)..=roomy_top(rows))
-  method = each(Method.all)
+  level = each(Level.all)
   var maker = Maker.new(rows, seed: top)
-  stock = maker.find_stock(top, method, wanted: 1_000)
-  expect stock.keys().sorted() == fair_bottoms(rows, top, method.name)
+  stock = maker.find_stock(top, level, wanted: 1_000)
+  expect stock.keys().sorted() == fair_bottoms(rows, top, level.name)
   expect stock.all((bottom, puzzle) => bottom == puzzle.pyramid.bottom())
 }
 
 test "with a roomy top, it has as many as were wanted" (
   rows: Rows,
   top: Top,
-  method: Method,
+  level: Level,
   seed: Int,
 ) {
   var maker = Maker.new(rows, seed)
   roomy = max(top, roomy_top(rows))
-  check_class(maker.find_stock(roomy, method, wanted: 3).values(), rows, roomy, [method; 3])
+  check_class(maker.find_stock(roomy, level, wanted: 3).values(), rows, roomy, [level; 3])
 }
 
 test "on the tallest pyramids, it has all that fit the tight pattern" {

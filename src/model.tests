@@ -69,8 +69,8 @@ pub fn reach(rows: Int, shown: [Brick], may_subtract: Bool) -> Set<Brick> {
   known
 }
 
-// The name of the method that these clues call for.
-pub fn method_for(rows: Int, shown: [Brick]) -> Str {
+// The name of the level that these clues call for.
+pub fn level_for(rows: Int, shown: [Brick]) -> Str {
   count = all_bricks(rows).size
   if reach(rows, shown, may_subtract: false).size == count { return "adding" }
   if reach(rows, shown, may_subtract: true).size == count { "backward" } else { "unknown" }
@@ -106,11 +106,11 @@ fn bottoms_under(top: Int, rows: Size) -> List<List<Int>> {
 }
 
 // Every pattern of clues that a sheet at this level may have. Only adding hides the top.
-fn patterns_for(rows: Size, method: Str) -> List<List<Brick>> {
+fn patterns_for(rows: Size, level: Str) -> List<List<Brick>> {
   choices(all_bricks(rows), rows).filter(
-    shown => shown.has(brick_at(rows - 1, 0)) == (method != "adding")
+    shown => shown.has(brick_at(rows - 1, 0)) == (level != "adding")
       and is_basis(rows, shown)
-      and method_for(rows, shown) == method
+      and level_for(rows, shown) == level
   )
 }
 
@@ -134,7 +134,7 @@ fn has_no_spare_clue(shown: [Brick], bottom: [Int]) -> Bool {
 }
 
 // The bottom row of every pyramid with this top that has a fair puzzle at this level.
-pub fn fair_bottoms(rows: Size, top: Int, method: Str) -> List<List<Int>> {
-  patterns = patterns_for(rows, method)
+pub fn fair_bottoms(rows: Size, top: Int, level: Str) -> List<List<Int>> {
+  patterns = patterns_for(rows, level)
   bottoms_under(top, rows).filter(bottom => patterns.any(shown => has_no_spare_clue(shown, bottom)))
 }

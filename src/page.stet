@@ -2,7 +2,7 @@
 import markup
 import ./drawing { Area, Style, gray, name_at_right, rule, text }
 import ./pyramid { Rows }
-import ./solver { Method }
+import ./solver { Level }
 
 pub table Paper | width: Int | height: Int {
   a4            | 2100       | 2970
@@ -11,7 +11,7 @@ pub table Paper | width: Int | height: Int {
 
 pub data Theme { label: Str, color: Str, tint: Str }
 
-pub table theme(method: Method) -> Theme {
+pub table theme(level: Level) -> Theme {
   :adding   => Theme { label: "Adding only", color: "#1b7a4b", tint: "#d5f0df" }
   :backward => Theme { label: "Working backward", color: "#1c5fae", tint: "#d7e7fa" }
   :unknown  => Theme { label: "Using an unknown", color: "#a8430d", tint: "#fde3cc" }
@@ -66,7 +66,7 @@ pub data Page {
   paper: Paper,
   rows: Rows,
   grid: Grid,
-  method: Method,
+  level: Level,
   number: Int,
   seed: Int,
   owner: Owner? = none,  // only in a class set

@@ -10,7 +10,7 @@ test "every pyramid gets a cell of its own, inside the margins" {
   paper = each(Paper.all)
   fullest = Grid.fullest(rows, each(99, 1_000_000))
   count = each(1..=7)
-  page = Page { paper, rows, grid: fullest.for_only(count), method: :adding, number: 1, seed: 0 }
+  page = Page { paper, rows, grid: fullest.for_only(count), level: :adding, number: 1, seed: 0 }
   expect page.grid.size() >= min(count, fullest.size())
   for index in 0..page.grid.size() {
     cell = page.cell(index)

@@ -1,7 +1,7 @@
 // Names a page's file, and tells a file that this program saved from a teacher's own. A page says
 // in its title and footer which one it is, so the folder needs no list of them.
 import ./page { theme }
-import ./solver { Method }
+import ./solver { Level }
 
 pub table Kind | infix: Str | title: Str {
   sheet        | ""         | "Number pyramids"
@@ -9,11 +9,11 @@ pub table Kind | infix: Str | title: Str {
 }
 
 // Pages are numbered from 1.
-pub data PageFile { method: Method, kind: Kind, number: Int }
+pub data PageFile { level: Level, kind: Kind, number: Int }
 
 pub fn PageFile.name(self) -> Text {
   suffix = if @number == 1 { "" } else { "-{@number}" }
-  "{@method.name}{@kind.infix}{suffix}.svg"
+  "{@level.name}{@kind.infix}{suffix}.svg"
 }
 
 // Returns none if no page is ever given this name.
@@ -22,9 +22,9 @@ pub fn PageFile.named(name: Str) -> PageFile? {
 
   ending = name.trim_suffix(".svg").cut_last('-').1
   number = ending?.to_int() else 1
-  for method in Method.all {
+  for level in Level.all {
     for kind in Kind.all {
-      file = PageFile { method, kind, number }
+      file = PageFile { level, kind, number }
       if file.name() == name { return file }
     }
   }
@@ -54,7 +54,7 @@ const known_tags: List<Text> = [
 // Whether this is the page, from any run. One that a teacher has drawn on is their own.
 pub fn PageFile.is_drawn_in(self, svg: Str) -> Bool {
   svg.starts_with("<svg ")
-    and svg.contains("\n<title>{@kind.title}: {theme(@method).label}</title>\n")
+    and svg.contains("\n<title>{@kind.title}: {theme(@level).label}</title>\n")
     and svg.ends_with(" · page {@number}</text>\n</svg>\n")
     and has_only_known_tags(svg)
 }

@@ -8,7 +8,7 @@ import ./lesson { Lesson, Request }
 import ./maker { Top }
 import ./pyramid { Numbers, Rows }
 import ./reader { read_pyramids }
-import ./solver { Method }
+import ./solver { Level }
 
 // The digests were taken of this very text, so it mustn't change.
 fn spelled_out(clues: Numbers) -> Text {
@@ -28,7 +28,7 @@ fn lesson_digest(rows: Rows, tops: [Top], seed: Int) -> Text {
 }
 
 fn class_digest(rows: Rows, tops: [Top], size: Size, seed: Int, has_spares: Bool = false) -> Text {
-  pupils = List.filled_by(size, at => Pupil { name: "Pupil {at}", level: Method.all[at % 3] })
+  pupils = List.filled_by(size, at => Pupil { name: "Pupil {at}", level: Level.all[at % 3] })
   digest_of_clues(class_set.prepare(Request { tops, rows, paper: :a4, seed }, pupils, has_spares))
 }
 

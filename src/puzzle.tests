@@ -10,7 +10,7 @@ test "a puzzle shows the picked bricks' numbers" {
   shown = [brick_at(2, 0), brick_at(0, 0), brick_at(0, 2)]
   puzzle = reveal_in([3, 5, 4], shown) else panic("it's fair")
   expect puzzle.clues == Map.of_pairs([(shown[0], 17), (shown[1], 3), (shown[2], 4)])
-  expect puzzle.solution.method() == :unknown
+  expect puzzle.solution.level() == :unknown
 }
 
 test "a clue that's forced because bricks are positive is refused" {

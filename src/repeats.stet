@@ -1,13 +1,13 @@
 // Replaces the pyramids that a sheet has twice. This comes after the search and isn't part of it,
 // so a seed that gave no repeats still gives the puzzles that teachers have already printed.
-import ./maker { Maker, Stock, Top, is_stock_of, is_version, max_sheets, shortlist_size }
+import ./maker { Maker, Stock, Top, is_made_for, is_stock_of, max_sheets, shortlist_size }
 import ./puzzle { Puzzle }
 import ./pyramid { Pyramid, Rows }
-import ./solver { Method }
+import ./solver { Level }
 
 // What a group of sheets needs. Their puzzles are listed by question, and then by sheet.
 pub data Plan {
-  levels: List<Method>,        // for each sheet
+  levels: List<Level>,         // for each sheet
   tops: List<Top>,             // for each question
   given: List<List<Pyramid>>,  // for each question, what sheets outside the group have
 }
@@ -19,7 +19,7 @@ pub spec fn follows(questions: [List<Puzzle>], plan: Plan, rows: Rows) -> Bool {
     and questions.size == plan.given.size
     and every at, puzzles in questions {
       puzzles.size == plan.levels.size and every sheet, puzzle in puzzles {
-        is_version(puzzle, rows, plan.tops[at], plan.levels[sheet])
+        is_made_for(puzzle, rows, plan.tops[at], plan.levels[sheet])
           and not plan.given[at].has(puzzle.pyramid)
           and every other in 0..sheet { puzzles[other].pyramid != puzzle.pyramid }
       }
@@ -65,7 +65,7 @@ type Draft {
   search: Maker,
   plan: Plan,
   questions: List<List<Puzzle>>,
-  stocks: Map<(Top, Method), Stock> = Map(),
+  stocks: Map<(Top, Level), Stock> = Map(),
   replaced: Int = 0,
 }
   claim follows(@questions, @plan, @search.rows)
@@ -113,7 +113,7 @@ fn Draft.replace(edit self, at: Int, sheet: Int, seen: Seen) -> Bool {
   shortlist = free_puzzles(@stocks[(top, level)], seen, taken)
   if shortlist.is_empty() { return false }
   best = @search.pick_best(shortlist)
-  prove is_version(best, @search.rows, top, level) and not taken.has(best.pyramid)
+  prove is_made_for(best, @search.rows, top, level) and not taken.has(best.pyramid)
   prove not @plan.given[at].has(best.pyramid)
   prove every puzzle in @questions[at] { puzzle.pyramid != best.pyramid }
   @questions[at][sheet] = best

@@ -4,12 +4,12 @@ import ./drawing { Area, Style, Wall, faint, gray, rule, text }
 import ./page { Page, Theme, class_theme, theme }
 import ./page_file { Kind }
 import ./puzzle { Question }
-import ./solver { Method, is_honest }
+import ./solver { Level, is_honest }
 
 const line_spacing = 90
 const min_mark_size = 44
 
-table advice(method: Method) -> Str {
+table advice(level: Level) -> Str {
   :adding   => "Start at the bottom, and add your way up to the top."
   :backward => "If you know a brick and one beneath it, subtract to find the other."
   :unknown  => "Add and subtract until you get stuck. Then use the brick marked x, and add up to an equation."
@@ -17,11 +17,11 @@ table advice(method: Method) -> Str {
 
 pub fn draw(page: Page, questions: [Question]) -> Html {
   // The page's label is honest about every pyramid on it.
-  proved require every question in questions { is_honest(page.method, page.rows, question.clues) }
+  proved require every question in questions { is_honest(page.level, page.rows, question.clues) }
 
   // Every pyramid that needs an unknown has a mark, and no other does.
   proved require every question in questions {
-    (question.unknown is not none) == (page.method is :unknown)
+    (question.unknown is not none) == (page.level is :unknown)
   }
 
   cells = List.filled_by(questions.size, at => draw_puzzle(page, page.cell(at), questions[at]))
@@ -29,7 +29,7 @@ pub fn draw(page: Page, questions: [Question]) -> Html {
 }
 
 fn look(page: Page) -> Theme {
-  if page.owner is none { theme(page.method) } else { class_theme }
+  if page.owner is none { theme(page.level) } else { class_theme }
 }
 
 fn draw_heading(page: Page) -> Html {
@@ -39,7 +39,7 @@ fn draw_heading(page: Page) -> Html {
   Html.join([
     name_line,
     text(area.x, area.y + 230, rule_text, Style { size: 40 }),
-    text(area.x, area.y + 290, advice(page.method), Style { size: 40 }),
+    text(area.x, area.y + 290, advice(page.level), Style { size: 40 }),
   ])
 }
 

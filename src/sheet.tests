@@ -3,8 +3,8 @@ import ./page { Grid, Owner }
 import ./pyramid { Brick }
 import ./reader { labels_in, read_pyramids, words_around_pyramids }
 
-fn page_for(method: Method, number: Int) -> Page {
-  Page { paper: :a4, rows: 3, grid: Grid { across: 1, down: 2 }, method, number, seed: 7 }
+fn page_for(level: Level, number: Int) -> Page {
+  Page { paper: :a4, rows: 3, grid: Grid { across: 1, down: 2 }, level, number, seed: 7 }
 }
 
 fn unmarked(clues: Map<Brick, Int>) -> Question { Question { clues, unknown: none } }
@@ -31,21 +31,21 @@ test "a class's sheet says whose it is, and has no label or color that tells its
     (Owner.pupil("Ada"), "Ada|Number pyramids"),
     (Owner.spare(2), "Spare 2|Number pyramids|Name"),
   )
-  (method, shown) = each(
-    (Method.adding, [brick_at(0, 0), brick_at(0, 1), brick_at(0, 2)]),
-    (Method.backward, [brick_at(2, 0), brick_at(0, 0), brick_at(0, 1)]),
-    (Method.unknown, [brick_at(2, 0), brick_at(0, 0), brick_at(0, 2)]),
+  (level, shown) = each(
+    (Level.adding, [brick_at(0, 0), brick_at(0, 1), brick_at(0, 2)]),
+    (Level.backward, [brick_at(2, 0), brick_at(0, 0), brick_at(0, 1)]),
+    (Level.unknown, [brick_at(2, 0), brick_at(0, 0), brick_at(0, 2)]),
   )
-  unknown: Brick? = if method is :unknown { brick_at(0, 1) } else { none }
+  unknown: Brick? = if level is :unknown { brick_at(0, 1) } else { none }
   question = Question { clues: numbers_in(shown, [3, 5, 4]), unknown }
-  svg = draw(Page { ..page_for(method, 2), owner }, [question]).into_text()
+  svg = draw(Page { ..page_for(level, 2), owner }, [question]).into_text()
   rule_text = "Each brick is the sum of the two beneath it. Fill in the empty bricks."
   expect words_around_pyramids(svg).join("|")
-    == "{name_words}|{rule_text}|{advice(method)}|3)|Seed 7 · page 2"
+    == "{name_words}|{rule_text}|{advice(level)}|3)|Seed 7 · page 2"
 
   colors = Set.of(svg.split('#').list()[1..].map(rest => "#{rest[..6]}"))
   expect colors.keys().sorted().join(" ") == "#1f2933 #5b3f9e #66717c #d3d8de #e6dff5 #ffffff"
-  expect not svg.contains(theme(method).label)
+  expect not svg.contains(theme(level).label)
 }
 
 test "a spare is laid out like a pupil's sheet, with a line to write a name on" {

@@ -1,10 +1,11 @@
-// Works a puzzle from its clues alone, by the simplest method that does the job.
+// Works a puzzle from its clues alone, by the simplest means that do the job.
 import ./algebra { Algebra }
 import ./arithmetic { Step, after, can_follow, ends_at, fill_in, has_no_step, is_complete }
 import ./arithmetic { adding_will_do, arithmetic_will_do }
 import ./pyramid { Brick, Numbers, Pyramid, Rows, bricks, fits }
 
-pub type Method = adding | backward | unknown
+// What a puzzle asks of a pupil.
+pub type Level = adding | backward | unknown
 
 pub data Solution {
   opening: List<Step>,  // as far as adding and subtracting go
@@ -13,7 +14,7 @@ pub data Solution {
   numbers: Numbers,     // every brick
 }
 
-pub fn Solution.method(self) -> Method {
+pub fn Solution.level(self) -> Level {
   if @algebra is not none {
     :unknown
   } else if @opening.any(step => step.operation is :subtract) {
@@ -69,9 +70,9 @@ pub spec fn gets_stuck(rows: Int, clues: Numbers) -> Bool {
   any reached: Numbers { is_dead_end(rows, clues, reached) }
 }
 
-// What each label promises a teacher.
-pub spec fn is_honest(label: Method, rows: Rows, clues: Numbers) -> Bool {
-  match label {
+// What each level's label promises a teacher.
+pub spec fn is_honest(level: Level, rows: Rows, clues: Numbers) -> Bool {
+  match level {
     :adding => adding_will_do(rows, clues)
     :backward => arithmetic_will_do(rows, clues) and not adding_will_do(rows, clues)
     :unknown => not arithmetic_will_do(rows, clues)
@@ -88,7 +89,7 @@ pub fn solve(rows: Rows, clues: Numbers) -> Solution? {
 
   claim if result is some(solution) { is_worked_from(solution, rows, clues) }
   claim if result is some(solution) { opens_fully(solution, rows, clues) }
-  claim if result is some(solution) { is_honest(solution.method(), rows, clues) }
+  claim if result is some(solution) { is_honest(solution.level(), rows, clues) }
   claim if not gets_stuck(rows, clues) { result is some(solution) and solution.algebra is none }
 
   var known = copy clues

@@ -1,4 +1,4 @@
-import ./model { all_bricks, brick_at, choices, is_basis, method_for, numbers_in }
+import ./model { all_bricks, brick_at, choices, is_basis, level_for, numbers_in }
 
 test "every set of clues for up to five rows is solved and labeled as the model says" {
   rows: Rows = each(3, 4, 5)
@@ -7,9 +7,9 @@ test "every set of clues for up to five rows is solved and labeled as the model 
     if solve(rows, numbers_in(shown, bottom)) is some(solution) {
       expect is_basis(rows, shown)
       expect solution.numbers == numbers_in(all_bricks(rows), bottom)
-      expect solution.method().name == method_for(rows, shown)
+      expect solution.level().name == level_for(rows, shown)
     } else {
-      expect method_for(rows, shown) == "unknown"
+      expect level_for(rows, shown) == "unknown"
     }
   }
 }

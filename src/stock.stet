@@ -7,21 +7,21 @@ const max_exhaustive_rows = 4
 // Fair puzzles, by their bottom rows.
 pub type Stock = Map<List<Int>, Puzzle>
 
-pub spec fn is_stock_of(stock: Stock, rows: Rows, top: Top, method: Method) -> Bool {
-  every _, puzzle in stock { is_version(puzzle, rows, top, method) }
+pub spec fn is_stock_of(stock: Stock, rows: Rows, top: Top, level: Level) -> Bool {
+  every _, puzzle in stock { is_made_for(puzzle, rows, top, level) }
 }
 
 // If it has fewer pyramids than were wanted, then on up to four rows no other has a fair puzzle.
-pub fn Maker.find_stock(edit self, top: Top, method: Method, wanted: Int) -> Stock {
+pub fn Maker.find_stock(edit self, top: Top, level: Level, wanted: Int) -> Stock {
   require top >= smallest_top(@rows)
-  claim is_stock_of(result, @rows, top, method) and @rows == old @rows
+  claim is_stock_of(result, @rows, top, level) and @rows == old @rows
 
   var stock = Stock()
   (least, layouts) = if @rows <= max_exhaustive_rows {
-    (List.filled(@rows, 1), all_patterns(@rows, method))
+    (List.filled(@rows, 1), all_patterns(@rows, level))
   } else {
-    stock = random_stock(edit @rng, @rows, top, method, wanted)
-    pattern = tight.pattern(@rows, method)
+    stock = random_stock(edit @rng, @rows, top, level, wanted)
+    pattern = tight.pattern(@rows, level)
     (pattern.least_bottom, [pattern.shown].list())
   }
 
@@ -32,7 +32,7 @@ pub fn Maker.find_stock(edit self, top: Top, method: Method, wanted: Int) -> Sto
   while stock.size < wanted {
     @rng.shuffle(edit patterns)
     for clues in patterns {
-      stock[pyramid.bottom()] = fair_puzzle(pyramid, clues, method) else continue
+      stock[pyramid.bottom()] = fair_puzzle(pyramid, clues, level) else continue
       break
     }
 
@@ -43,8 +43,8 @@ pub fn Maker.find_stock(edit self, top: Top, method: Method, wanted: Int) -> Sto
   stock
 }
 
-fn random_stock(edit rng: random.Rng, rows: Rows, top: Top, method: Method, wanted: Int) -> Stock {
-  claim is_stock_of(result, rows, top, method)
+fn random_stock(edit rng: random.Rng, rows: Rows, top: Top, level: Level, wanted: Int) -> Stock {
+  claim is_stock_of(result, rows, top, level)
 
   ones = List.filled(rows, 1)
   var stock = Stock()
@@ -52,16 +52,16 @@ fn random_stock(edit rng: random.Rng, rows: Rows, top: Top, method: Method, want
     if stock.size >= wanted { break }
     pyramid = random_pyramid(edit rng, rows, ones, top)
     if stock.has(pyramid.bottom()) { continue }
-    clues = pick_clues(rows, candidates(edit rng, rows, method))
-    if fair_puzzle(pyramid, clues, method) is some(puzzle) { stock[pyramid.bottom()] = puzzle }
+    clues = pick_clues(rows, candidates(edit rng, rows, level))
+    if fair_puzzle(pyramid, clues, level) is some(puzzle) { stock[pyramid.bottom()] = puzzle }
   }
 
   stock
 }
 
 // Every set of bricks that may be revealed: the bottom row for adding, or else the top and others.
-fn all_patterns(rows: Rows, method: Method) -> List<List<Brick>> {
-  if method is :adding { return [bricks(rows).filter(brick => brick.row == 0)] }
+fn all_patterns(rows: Rows, level: Level) -> List<List<Brick>> {
+  if level is :adding { return [bricks(rows).filter(brick => brick.row == 0)] }
   var patterns: List<List<Brick>> = [[top_brick(rows)]]
   for brick in bricks(rows).filter(lower => lower != top_brick(rows)) {
     patterns += patterns.filter(shown => shown.size < rows).map(shown => shown + [brick])

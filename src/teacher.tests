@@ -1,20 +1,20 @@
 // Marks a sheet and its key as a teacher would, from nothing but their SVG and the model.
 import ./layout { check_layout }
 import ./marking { follow_advice, follow_working }
-import ./model { all_bricks, brick_at, fair_bottoms, is_basis, method_for, numbers_in }
+import ./model { all_bricks, brick_at, fair_bottoms, is_basis, level_for, numbers_in }
 import ./page { Paper }
 import ./pyramid { Rows }
 import ./reader { Drawn, labels_in, read_pyramids }
 
-table method_labeled(words: Str) -> Str? {
+table level_labeled(words: Str) -> Str? {
   "Adding only"      => "adding"
   "Working backward" => "backward"
   "Using an unknown" => "unknown"
   else               => none
 }
 
-pub fn methods_named_on(svg: Str) -> List<Text> {
-  labels_in(svg).filter_map(label => method_labeled(label.words).map(name => "{name}"))
+pub fn levels_named_on(svg: Str) -> List<Text> {
+  labels_in(svg).filter_map(label => level_labeled(label.words).map(name => "{name}"))
 }
 
 // The sheet marks just the brick that its key calls x, if there is one. A pupil who follows the
@@ -36,8 +36,8 @@ fn check_advice(rows: Int, puzzle: Drawn, answer: Drawn) {
     == [(brick_at(left.row + 1, left.place), copy lines[pair_at + 2])]
 }
 
-// A puzzle that passed, and the method that its clues call for.
-pub data Marked { bottom: List<Int>, top: Int, method: Text }
+// A puzzle that passed, and the level that its clues call for.
+pub data Marked { bottom: List<Int>, top: Int, level: Text }
 
 pub fn mark_page(sheet: Str, key: Str, rows: Rows, paper: Paper) -> List<Marked> {
   check_layout(sheet, paper)
@@ -61,7 +61,7 @@ pub fn mark_page(sheet: Str, key: Str, rows: Rows, paper: Paper) -> List<Marked>
       == answer.numbers
 
     top = answer.numbers[brick_at(rows - 1, 0)]
-    marked.push(Marked { bottom, top, method: method_for(rows, clues.keys()) })
+    marked.push(Marked { bottom, top, level: level_for(rows, clues.keys()) })
   }
 
   marked
@@ -73,10 +73,10 @@ pub fn check_repeats(sheets: [List<Marked>]) {
   var listed = Map<(Int, Text), List<List<Int>>>()
   for sheet in sheets {
     for at, marked in sheet {
-      Marked { bottom, top, method } = marked
+      Marked { bottom, top, level } = marked
       so_far = sheet[..at].map(earlier => earlier.bottom)
       if not so_far.has(bottom) { continue }
-      fair = listed.get_or_insert_by((top, method), () => fair_bottoms(bottom.size, top, method))
+      fair = listed.get_or_insert_by((top, level), () => fair_bottoms(bottom.size, top, level))
       expect fair.has(bottom)
       for question in 0..=at {
         if sheet[question].bottom != bottom { continue }

@@ -1,14 +1,14 @@
 // Patterns of clues that are fair with the smallest tops, where a random search seldom finds any.
 import ./pyramid { Brick, Rows, top_brick }
-import ./solver { Method }
+import ./solver { Level }
 
 // The clues are fair on this bottom row. Raising any of its numbers keeps them fair, since that
 // only leaves more room for other pyramids.
 pub data Pattern { shown: List<Brick>, least_bottom: List<Int> }
 
-pub fn pattern(rows: Rows, method: Method) -> Pattern {
+pub fn pattern(rows: Rows, level: Level) -> Pattern {
   bottom_row = List.filled_by(rows, place => Brick { row: 0, place })
-  match method {
+  match level {
     :adding => Pattern { shown: bottom_row, least_bottom: List.filled(rows, 1) }
     :backward => Pattern {
       shown: [top_brick(rows)] + bottom_row[..rows - 1],

@@ -4,9 +4,9 @@ set -eu
 
 "$PROGRAM" 100 > printed
 grep -qx 'Tops: 100' printed
-for version in adding backward unknown; do
-  grep -q '</svg>' "sheets/$version.svg"
-  grep -q '>100<' "sheets/$version-key.svg"
+for level in adding backward unknown; do
+  grep -q '</svg>' "sheets/$level.svg"
+  grep -q '>100<' "sheets/$level-key.svg"
 done
 
 # The tallest pyramids, at the smallest top with plenty of room and at the largest that's allowed.
