@@ -1,4 +1,4 @@
-import ./maker { Maker, Top, max_top, roomy_top }
+import ./maker { Maker, Top, max_top, next_puzzle, roomy_top }
 import ./model { all_bricks, brick_at, numbers_in }
 import ./page { Grid, Paper }
 import ./pyramid { Rows, max_rows, min_rows }
@@ -10,7 +10,7 @@ fn full_page(rows: Rows, top: Top, paper: Paper) -> Page {
 
 test "a key has every number, and a letter in each brick that wasn't a clue" {
   var search = Maker.new(4, seed: 1)
-  puzzle = copy search.versions(100).unknown
+  puzzle = next_puzzle(edit search, 100, :unknown)
   drawn = copy read_pyramids(draw(full_page(4, 100, :a4), [puzzle]).xml())[0]
   expect drawn.numbers == numbers_in(all_bricks(4), puzzle.pyramid.bottom())
   expect Set.of(drawn.letters.values())
@@ -25,7 +25,7 @@ test "the working stays in its cell, in type of at least 7 points" {
   page = full_page(rows, top, each(Paper.all))
   var search = Maker.new(rows, seed: 1)
   for _ in 0..10 {
-    drawn = copy read_pyramids(draw(page, [search.versions(top).unknown]).xml())[0]
+    drawn = copy read_pyramids(draw(page, [next_puzzle(edit search, top, :unknown)]).xml())[0]
     base = drawn.frames[brick_at(0, 0)]
     for line in drawn.lines {
       expect line.size >= 25

@@ -1,6 +1,6 @@
 // Measures what's drawn on a page, as it would be printed in Arial.
 import ./key
-import ./maker { Maker, Top, max_top, roomy_top }
+import ./maker { Maker, Top, max_top, next_puzzle, roomy_top }
 import ./model { brick_at }
 import ./page { Grid, Page, Paper }
 import ./pyramid { Rows, max_rows, min_rows }
@@ -100,13 +100,13 @@ test "the longest numbers fit their bricks, on every grid of every height and pa
   rows: Rows = each(min_rows..=max_rows)
   top: Top = each(roomy_top(rows), 999, 9_999, max_top)
   var search = Maker.new(rows, seed: 1)
-  versions = search.versions(top)
+  puzzles = search.for_lesson(top)
   fullest = Grid.fullest(rows, top)
   for paper in Paper.all {
     for grid in Set.of(List.filled_by(fullest.size(), fewer => fullest.for_only(fewer + 1))) {
       for level in Level.all {
         page = Page { paper, rows, grid, level, number: 1, seed: 0 }
-        puzzle = versions.by(level)
+        puzzle = puzzles[Int(level)]
         check_layout(sheet.draw(page, List.filled(grid.size(), puzzle.question())).xml(), paper)
         check_layout(key.draw(page, List.filled(grid.size(), puzzle)).xml(), paper)
       }
@@ -118,7 +118,7 @@ test "the mark is as large as the advice, and leaves room for a number as large 
   rows: Rows = each(min_rows..=max_rows)
   top: Top = each(roomy_top(rows), 999, 9_999, max_top)
   var search = Maker.new(rows, seed: 1)
-  var question = search.versions(top).unknown.question()
+  var question = next_puzzle(edit search, top, :unknown).question()
 
   // No answer is longer than the top.
   question.clues[question.unknown else panic("it has a mark")] = top
@@ -137,7 +137,7 @@ test "the mark is as large as the advice, and leaves room for a number as large 
 test "a name is shown as written, and the longest fits, on a sheet and on its key" {
   (rows, level): (Rows, Level) = (3, each(Level.all))
   var search = Maker.new(rows, seed: 1)
-  puzzle = copy search.versions(100).by(level)
+  puzzle = next_puzzle(edit search, 100, level)
   longest = ["W", "@", "m", "o", "Щ", "李", "😀", "&"].map(letter => letter.repeat(40))
   for name in longest + ["J", `Tom & <Jo> "O'Neil" &amp;`] {
     for paper in Paper.all {

@@ -1,6 +1,6 @@
 // Turns a teacher's request into finished pages.
 import ./key
-import ./maker { Maker, Top, is_made_for, roomy_top, smallest_top }
+import ./maker { Maker, Top, roomy_top, smallest_top }
 import ./page { Grid, Page, Paper }
 import ./page_file { PageFile }
 import ./puzzle { Puzzle }
@@ -14,7 +14,7 @@ pub data Request { tops: List<Top>, rows: Rows, paper: Paper, seed: Int }
 
 pub data File { name: Text, contents: Text }
 
-// One page of one version.
+// One page of one level.
 pub data Handout { sheet: File, key: File }
 
 pub data Lesson { tops: List<Top>, handouts: List<Handout> }
@@ -32,16 +32,18 @@ pub fn prepare(request: Request) -> Lesson {
   Request { rows, paper, seed, .. } = request
   var search = Maker.new(rows, seed)
   tops = choose_tops(edit search, request)
-  all_versions = choose_versions(edit search, tops)
+  found = tops.map(top => search.for_lesson(top))
+  plan = Plan { levels: Level.all.list(), tops, given: List.filled(tops.size, List<Pyramid>()) }
+  questions = repeats.replace_all(edit search, plan, found)
   grid = grid_for(rows, tops)
   var handouts = List<Handout>()
   for place, level in Level.all {
     var number = 0
-    for on_page in all_versions.chunks(grid.size()) {
+    for on_page in questions.chunks(grid.size()) {
       number += 1
       page = Page { paper, rows, grid, level, number, seed }
-      puzzles = on_page.map(versions => copy versions[place])
-      prove every versions in on_page { all_versions.has(versions) }
+      puzzles = on_page.map(question => copy question[place])
+      prove every question in on_page { questions.has(question) }
       prove every puzzle in puzzles {
         puzzle.pyramid.rows == rows and puzzle.solution.level() == level
       }
@@ -60,37 +62,6 @@ pub fn prepare(request: Request) -> Lesson {
   }
 
   Lesson { tops, handouts }
-}
-
-// For each top, its puzzle at each level.
-fn choose_versions(edit search: Maker, tops: [Top]) -> List<List<Puzzle>> {
-  claim fails == any top in tops { top < smallest_top(old search.rows) }
-
-  // Each version has the tops that were asked for, in their order, and pyramids of its own.
-  claim if succeeds {
-    result.size == tops.size and every at, versions in result {
-      versions.size == Level.all.size and every place, puzzle in versions {
-        is_made_for(puzzle, old search.rows, tops[at], Level.all[place])
-          and every other in 0..place { versions[other].pyramid != puzzle.pyramid }
-      }
-    }
-  }
-
-  found = tops.map(top => search.versions(top).list())
-  prove every at, versions in found {
-    versions.size == Level.all.size and every place, puzzle in versions {
-      is_made_for(puzzle, search.rows, tops[at], Level.all[place])
-    }
-  }
-
-  prove every versions in found {
-    every place, puzzle in versions {
-      every other in 0..place { versions[other].pyramid != puzzle.pyramid }
-    }
-  }
-
-  plan = Plan { levels: Level.all.list(), tops, given: List.filled(tops.size, List<Pyramid>()) }
-  repeats.replace_all(edit search, plan, found)
 }
 
 // Takes a new search, and leaves it ready to make the puzzles for these tops.

@@ -22,20 +22,24 @@ pub const max_sheets = max_pupils + Level.all.size
 
 pub type Top = Int where 1 <= it <= max_top
 
-pub data Versions { adding: Puzzle, backward: Puzzle, unknown: Puzzle }
-
-pub fn Versions.by(self, level: Level) -> read Puzzle {
-  match level {
-    :adding => @adding
-    :backward => @backward
-    :unknown => @unknown
-  }
-}
-
-pub fn Versions.list(self) -> List<Puzzle> { [@adding, @backward, @unknown] }
-
 pub spec fn is_made_for(puzzle: Puzzle, rows: Rows, top: Top, level: Level) -> Bool {
   puzzle.pyramid.rows == rows and puzzle.pyramid.top() == top and puzzle.solution.level() == level
+}
+
+// There's a puzzle for each sheet, with this top and that sheet's level. Each has a pyramid that no
+// other has, and that isn't among those already `given` out.
+pub spec fn is_question_for(
+  puzzles: [Puzzle],
+  rows: Rows,
+  top: Top,
+  levels: [Level],
+  given: [Pyramid],
+) -> Bool {
+  puzzles.size == levels.size and every sheet, puzzle in puzzles {
+    is_made_for(puzzle, rows, top, levels[sheet])
+      and not given.has(puzzle.pyramid)
+      and every other in 0..sheet { puzzles[other].pyramid != puzzle.pyramid }
+  }
 }
 
 pub type TopTooSmall { pub top: Top, pub rows: Rows }
@@ -80,22 +84,13 @@ pub fn Maker.any_tops(edit self, count: Size) -> List<Top> {
   @rng.sample(choices, count).sorted()
 }
 
-pub fn Maker.versions(edit self, top: Top) -> Versions {
-  claim if succeeds {
-    every level: Level { is_made_for(result.by(level), @rows, top, level) }
-  }
-
+// One question for a lesson: a puzzle at each level, in the order of `Level.all`.
+pub fn Maker.for_lesson(edit self, top: Top) -> List<Puzzle> {
+  claim if succeeds { is_question_for(result, @rows, top, Level.all, []) }
   claim @rows == old @rows
 
   // A top is refused only if it has no fair puzzles, and never by bad luck.
   claim fails == (top < smallest_top(@rows))
-
-  // Pupils who sit side by side never have the same pyramid for the same question.
-  claim if succeeds {
-    every one: Level, other: Level {
-      if one != other { result.by(one).pyramid != result.by(other).pyramid }
-    }
-  }
 
   if top < smallest_top(@rows) { fail TopTooSmall { top, rows: @rows } }
 
@@ -103,20 +98,14 @@ pub fn Maker.versions(edit self, top: Top) -> Versions {
   unknown = @search(top, :unknown, [])
   backward = @search(top, :backward, [unknown.pyramid])
   adding = @search(top, :adding, [unknown.pyramid, backward.pyramid])
-  Versions { adding, backward, unknown }
+  [adding, backward, unknown]
 }
 
 // One question for a class: a puzzle for each sheet, at that sheet's level. `given` are the
 // pyramids that others in the class already have for it.
 pub fn Maker.for_class(edit self, top: Top, levels: [Level], given: [Pyramid]) -> List<Puzzle> {
   require top >= roomy_top(@rows) and given.size + levels.size <= max_sheets
-  claim result.size == levels.size and @rows == old @rows
-  claim every at, puzzle in result { is_made_for(puzzle, @rows, top, levels[at]) }
-  claim every at, puzzle in result {
-    every earlier in 0..at { result[earlier].pyramid != puzzle.pyramid }
-  }
-
-  claim every puzzle in result { not given.has(puzzle.pyramid) }
+  claim is_question_for(result, @rows, top, levels, given) and @rows == old @rows
 
   var puzzles = List<Puzzle>()
   for level in levels {
@@ -130,7 +119,7 @@ pub fn Maker.for_class(edit self, top: Top, levels: [Level], given: [Pyramid]) -
   puzzles
 }
 
-// `neighbors` are the pyramids that the other versions have in this place on the page.
+// `neighbors` are the pyramids that the other levels have for this question.
 fn Maker.search(edit self, top: Top, level: Level, neighbors: [Pyramid]) -> Puzzle {
   require top >= smallest_top(@rows)
   claim is_made_for(result, @rows, top, level) and not neighbors.has(result.pyramid)
@@ -243,7 +232,7 @@ fn layout(puzzle: Puzzle) -> List<Bool> {
 }
 
 // The bricks to offer as clues, in order. Adding can't find a brick of the bottom row, so that
-// version has no choice. The others start from the top.
+// level has no choice. The others start from the top.
 fn candidates(edit rng: random.Rng, rows: Rows, level: Level) -> List<Brick> {
   if level is :adding { return bricks(rows).filter(brick => brick.row == 0) }
   var lower = bricks(rows).filter(brick => brick != top_brick(rows))

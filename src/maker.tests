@@ -2,6 +2,11 @@ import ./pyramid { max_rows, min_rows }
 import ./model { all_bricks, all_rows, brick_at, choices, is_basis, level_for, needs_every_clue }
 import ./model { fair_bottoms, number_in, numbers_in }
 
+// Makes a lesson's next question, and returns its puzzle at this level.
+pub fn next_puzzle(edit maker: Maker, top: Top, level: Level) -> Puzzle {
+  maker.for_lesson(top)[Int(level)]
+}
+
 fn check_puzzle(puzzle: Puzzle, rows: Rows, top: Top, level: Level) {
   shown = puzzle.clues.keys()
   expect number_in(top_brick(rows), puzzle.pyramid.bottom()) == top
@@ -11,24 +16,28 @@ fn check_puzzle(puzzle: Puzzle, rows: Rows, top: Top, level: Level) {
   expect shown.has(top_brick(rows)) == (level != :adding)
 }
 
-fn check_versions(rows: Rows, top: Top, seed: Int) {
-  var maker = Maker.new(rows, seed)
-  versions = maker.versions(top)
-  for level in Level.all { check_puzzle(versions.by(level), rows, top, level) }
-  expect Set.of(Level.all.map(level => copy versions.by(level).pyramid.bottom())).size == 3
+fn check_question(puzzles: [Puzzle], rows: Rows, top: Top, levels: [Level]) {
+  expect puzzles.size == levels.size
+  for at, puzzle in puzzles { check_puzzle(puzzle, rows, top, levels[at]) }
+  expect Set.of(puzzles.map(puzzle => copy puzzle.pyramid.bottom())).size == levels.size
 }
 
-test "the three versions share the top, differ beneath it, and earn their labels" (
+fn check_lesson(rows: Rows, top: Top, seed: Int) {
+  var maker = Maker.new(rows, seed)
+  check_question(maker.for_lesson(top), rows, top, Level.all)
+}
+
+test "a lesson's three puzzles share the top, differ beneath it, and earn their labels" (
   rows: Rows,
   top: Top,
   seed: Int,
 ) {
-  check_versions(rows, max(top, roomy_top(rows)), seed)
+  check_lesson(rows, max(top, roomy_top(rows)), seed)
 }
 
 test "the smallest roomy top and the largest top work at every height" {
   rows: Rows = each(min_rows..=max_rows)
-  check_versions(rows, each(roomy_top(rows), max_top), seed: 1)
+  check_lesson(rows, each(roomy_top(rows), max_top), seed: 1)
 }
 
 test "the tight patterns are fair and earn their labels, with any top that's accepted" (
@@ -46,9 +55,9 @@ test "the tight patterns are fair and earn their labels, with any top that's acc
 test "the smallest top in the README works at every height, and the one below it is refused" {
   rows: Rows = each(min_rows..=max_rows)
   smallest: Top = [6, 11, 24, 42, 89, 163][rows - min_rows]
-  check_versions(rows, smallest, seed: 1)
+  check_lesson(rows, smallest, seed: 1)
   var maker = Maker.new(rows, seed: 1)
-  expect maker.versions(smallest - 1) fails TopTooSmall { .. }
+  expect maker.for_lesson(smallest - 1) fails TopTooSmall { .. }
 }
 
 // Whether any fair puzzle with this top shows it, and calls for this level.
@@ -67,19 +76,19 @@ test "on three rows, a top is refused only if it has no fair puzzles" {
   top: Top = each(1..12)
   var maker = Maker.new(3, seed: 1)
   if is_possible(3, top, :backward) and is_possible(3, top, :unknown) {
-    expect maker.versions(top).adding.pyramid.top() == top
+    expect next_puzzle(edit maker, top, :adding).pyramid.top() == top
   } else {
-    expect maker.versions(top) fails TopTooSmall { .. }
+    expect maker.for_lesson(top) fails TopTooSmall { .. }
   }
 }
 
 test "the same top twice gives new pyramids and new gaps" {
   var maker = Maker.new(4, seed: 1)
-  first = maker.versions(100)
-  second = maker.versions(100)
-  expect first.adding.pyramid != second.adding.pyramid
-  expect layout(first.backward) != layout(second.backward)
-  expect layout(first.unknown) != layout(second.unknown)
+  [adding, backward, unknown] = maker.for_lesson(100) else panic("it has three")
+  [next_adding, next_backward, next_unknown] = maker.for_lesson(100) else panic("it has three")
+  expect adding.pyramid != next_adding.pyramid
+  expect layout(backward) != layout(next_backward)
+  expect layout(unknown) != layout(next_unknown)
 }
 
 test "asked for more tops than there are, it gives its whole range in order" {
@@ -88,20 +97,19 @@ test "asked for more tops than there are, it gives its whole range in order" {
   expect maker.any_tops(100) == tops
 }
 
-test "the three versions differ beneath the top, even once a run has used every bottom row" {
+test "a lesson's three puzzles differ beneath the top, even once a run has used every bottom row" {
   // A top of 10 on three rows has 16 bottom rows. Seed 2 once put 5 2 1 on two sheets' fifth place.
   var maker = Maker.new(3, seed: each(0..10))
   for _ in 0..12 {
-    versions = maker.versions(10)
-    expect Set.of(Level.all.map(level => copy versions.by(level).pyramid.bottom())).size == 3
+    expect Set.of(maker.for_lesson(10).map(puzzle => copy puzzle.pyramid.bottom())).size == 3
   }
 }
 
 test "they differ too where the search finds very few fair puzzles" {
-  check_versions(rows: 6, top: 47, seed: 49)
+  check_lesson(rows: 6, top: 47, seed: 49)
 }
 
-test "the unknown version never takes the only pyramid of a tight backward puzzle" {
+test "the unknown puzzle never takes the only pyramid of a tight backward puzzle" {
   // The search would go on forever if it did. Five and seven rows have more than one pyramid, and
   // eight have too many patterns to try here.
   rows: Rows = each(3, 4, 6)
@@ -153,10 +161,10 @@ test "with room to choose, backward is at least half subtraction, and no number 
   rows: Rows = each(3, 4, 5)
   var maker = Maker.new(rows, seed: each(0..5))
   for top in [300, 400] {
-    versions = maker.versions(top)
-    expect 2 * subtractions_in(versions.backward) >= all_bricks(rows).size - rows
-    for level in Level.all {
-      expect Set.of(versions.by(level).solution.numbers.values()).size == all_bricks(rows).size
+    puzzles = maker.for_lesson(top)
+    expect 2 * subtractions_in(puzzles[Int(Level.backward)]) >= all_bricks(rows).size - rows
+    for puzzle in puzzles {
+      expect Set.of(puzzle.solution.numbers.values()).size == all_bricks(rows).size
     }
   }
 }
@@ -165,8 +173,7 @@ test "a run uses no bottom row twice while there are plenty" {
   // A top of 20 on three rows has 81, so 18 picked at random would seldom all differ.
   var maker = Maker.new(3, seed: each(0..5)), bottoms = Set<List<Int>>()
   for _ in 0..6 {
-    versions = maker.versions(20)
-    for level in Level.all { bottoms.add(versions.by(level).pyramid.bottom()) }
+    for puzzle in maker.for_lesson(20) { bottoms.add(puzzle.pyramid.bottom()) }
   }
 
   expect bottoms.size == 18
@@ -175,7 +182,7 @@ test "a run uses no bottom row twice while there are plenty" {
 test "a run uses no pattern of gaps twice while there are plenty" {
   // Four rows have 48 backward patterns that show the top.
   var maker = Maker.new(4, seed: each(0..5))
-  patterns = List.filled_by(12, _ => layout(maker.versions(500).backward))
+  patterns = List.filled_by(12, _ => layout(next_puzzle(edit maker, 500, :backward)))
   expect Set.of(patterns).size == 12
 }
 
@@ -183,12 +190,6 @@ test "on three rows, only the corners need an unknown" {
   patterns = choices(all_bricks(3), 3).filter(shown => is_basis(3, shown))
   expect patterns.filter(shown => level_for(3, shown) == "unknown")
     == [[brick_at(2, 0), brick_at(0, 2), brick_at(0, 0)].list()]
-}
-
-fn check_class(puzzles: [Puzzle], rows: Rows, top: Top, levels: [Level]) {
-  expect puzzles.size == levels.size
-  for at, puzzle in puzzles { check_puzzle(puzzle, rows, top, levels[at]) }
-  expect Set.of(puzzles.map(puzzle => copy puzzle.pyramid.bottom())).size == levels.size
 }
 
 type Levels = List<Level> where it.size <= 4
@@ -201,7 +202,7 @@ test "each pupil gets a pyramid of their own, at their level" (
 ) {
   var maker = Maker.new(rows, seed)
   roomy = max(top, roomy_top(rows))
-  check_class(maker.for_class(roomy, levels, []), rows, roomy, levels)
+  check_question(maker.for_class(roomy, levels, []), rows, roomy, levels)
 }
 
 test "so does a full class of any mix, where there are only 49 pyramids" (
@@ -209,7 +210,7 @@ test "so does a full class of any mix, where there are only 49 pyramids" (
   seed: Int,
 ) {
   var maker = Maker.new(3, seed)
-  check_class(maker.for_class(16, levels, []), 3, 16, levels)
+  check_question(maker.for_class(16, levels, []), 3, 16, levels)
 }
 
 test "and a full class that's all at one level, time after time" {
@@ -217,7 +218,7 @@ test "and a full class that's all at one level, time after time" {
   levels = List.filled(40, each(Level.all))
   var maker = Maker.new(rows, seed: 1)
   for _ in 0..3 {
-    check_class(maker.for_class(roomy_top(rows), levels, []), rows, roomy_top(rows), levels)
+    check_question(maker.for_class(roomy_top(rows), levels, []), rows, roomy_top(rows), levels)
   }
 }
 
@@ -230,7 +231,7 @@ test "three more still get their own, after a full class has taken 40 of the 49"
   var maker = Maker.new(3, seed)
   puzzles = maker.for_class(16, levels, [])
   more = maker.for_class(16, Level.all, puzzles.map(puzzle => puzzle.pyramid))
-  check_class(puzzles + more, 3, 16, levels + Level.all)
+  check_question(puzzles + more, 3, 16, levels + Level.all)
 }
 
 // A higher top has at least as many, since raising the last number keeps a puzzle fair.
@@ -266,7 +267,7 @@ test "with a roomy top, it has as many as were wanted" (
 ) {
   var maker = Maker.new(rows, seed)
   roomy = max(top, roomy_top(rows))
-  check_class(maker.find_stock(roomy, level, wanted: 3).values(), rows, roomy, [level; 3])
+  check_question(maker.find_stock(roomy, level, wanted: 3).values(), rows, roomy, [level; 3])
 }
 
 test "on the tallest pyramids, it has all that fit the tight pattern" {

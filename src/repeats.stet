@@ -1,6 +1,7 @@
 // Replaces the pyramids that a sheet has twice. This comes after the search and isn't part of it,
 // so a seed that gave no repeats still gives the puzzles that teachers have already printed.
-import ./maker { Maker, Stock, Top, is_made_for, is_stock_of, max_sheets, shortlist_size }
+import ./maker { Maker, Stock, Top, is_made_for, is_question_for, is_stock_of }
+import ./maker { max_sheets, shortlist_size }
 import ./puzzle { Puzzle }
 import ./pyramid { Pyramid, Rows }
 import ./solver { Level }
@@ -18,11 +19,7 @@ pub spec fn follows(questions: [List<Puzzle>], plan: Plan, rows: Rows) -> Bool {
   questions.size == plan.tops.size
     and questions.size == plan.given.size
     and every at, puzzles in questions {
-      puzzles.size == plan.levels.size and every sheet, puzzle in puzzles {
-        is_made_for(puzzle, rows, plan.tops[at], plan.levels[sheet])
-          and not plan.given[at].has(puzzle.pyramid)
-          and every other in 0..sheet { puzzles[other].pyramid != puzzle.pyramid }
-      }
+      is_question_for(puzzles, rows, plan.tops[at], plan.levels, plan.given[at])
     }
 }
 
