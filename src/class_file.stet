@@ -2,7 +2,8 @@
 // such a file from a teacher's own.
 import markup
 import ./page { Paper, print_style }
-import ./page_file { Kind, has_only_known_tags }
+import ./page_file { has_only_known_tags }
+import ./page_kind { Kind }
 
 pub fn name(kind: Kind) -> Text { "class{kind.infix}.html" }
 

@@ -6,7 +6,8 @@ import ./class_list { Pupil, max_pupils }
 import ./key
 import ./lesson { File, Handout, Lesson, Request, choose_tops, grid_for }
 import ./maker { Maker, Top, is_made_for, roomy_top }
-import ./page { Grid, Owner, Page }
+import ./page { Grid, Page }
+import ./page_kind { Owner, spare_name }
 import ./puzzle { Puzzle }
 import ./pyramid { Rows }
 import ./repeats { Plan }
@@ -96,7 +97,7 @@ fn spare_seats(pupils: [Pupil], seed: Int) -> List<Seat> {
     number += 1
 
     // A teacher may have made their own spares, by adding such names to the list.
-    while pupils.any(pupil => pupil.name == Owner.spare(number).name()) { number += 1 }
+    while pupils.any(pupil => pupil.name == spare_name(number)) { number += 1 }
     seats.push(Seat { owner: :spare(number), level })
   }
 

@@ -1,4 +1,5 @@
-import ./page { Paper, theme }
+import ./page { Paper }
+import ./page_kind { theme }
 import ./pyramid { max_rows, min_rows }
 import ./reader { labels_in, pages_in, read_pyramids, words_around_pyramids }
 import ./teacher { Marked, check_repeats, mark_page, levels_named_on }

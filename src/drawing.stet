@@ -20,24 +20,32 @@ pub fn Area.below(self, y: Int) -> Area { Area { ..self, y, height: @bottom() - 
 pub type Anchor = start | middle | end
 pub type Weight = normal | bold
 
-pub data Style { size: Int, color: Str = ink, anchor: Anchor = :start, weight: Weight = :normal }
+pub data Style {
+  size: Int,
+  color: Str = ink,
+  anchor: Anchor = :start,
+  weight: Weight = :normal,
+  is_right_to_left: Bool = false,
+}
 
 // `y` is the baseline.
 pub fn text(x: Int, y: Int, words: Str, style: Style) -> Html {
+  direction: Str? = if style.is_right_to_left { "rtl" } else { none }
   """
-    <text x="{x}" y="{y}" font-size="{style.size}" fill="{style.color}" text-anchor="{style.anchor.name}" font-weight="{style.weight.name}">{words}</text>
+    <text x="{x}" y="{y}" font-size="{style.size}" fill="{style.color}" text-anchor="{style.anchor.name}" font-weight="{style.weight.name}" direction="{direction}">{words}</text>
 
     """
 }
 
 // The name's right edge is at `right`, whichever way it runs.
 pub fn name_at_right(right: Int, y: Int, name: Str, size: Int) -> Html {
-  if not is_right_to_left(name) { return text(right, y, name, Style { size, anchor: :end }) }
+  style = if is_right_to_left(name) {
+    Style { size, anchor: :start, is_right_to_left: true }
+  } else {
+    Style { size, anchor: :end }
+  }
 
-  """
-    <text x="{right}" y="{y}" font-size="{size}" fill="{ink}" text-anchor="start" font-weight="normal" direction="rtl">{name}</text>
-
-    """
+  text(right, y, name, style)
 }
 
 // Goes by the first letter. Unicode keeps these blocks for scripts that run from right to left.

@@ -1,8 +1,8 @@
 // Draws the teacher's key: each pyramid filled in, above its working.
 import markup
 import ./drawing { Area, Style, Wall, gray, ink, text }
-import ./page { Page, theme }
-import ./page_file { Kind }
+import ./page { Page }
+import ./page_kind { Theme }
 import ./puzzle { Puzzle }
 import ./working { Line, Working }
 
@@ -19,8 +19,9 @@ pub fn draw(page: Page, puzzles: [Puzzle]) -> Html {
     puzzle.pyramid.rows == page.rows and puzzle.solution.level() == page.level
   }
 
-  cells = List.filled_by(puzzles.size, at => draw_puzzle(page, page.cell(at), puzzles[at]))
-  page.finish(Kind.key.title, theme(page.level), draw_heading(page), cells)
+  look = page.look(:key)
+  cells = List.filled_by(puzzles.size, at => draw_puzzle(page.cell(at), look.theme, puzzles[at]))
+  page.finish(look, draw_heading(page), cells)
 }
 
 fn draw_heading(page: Page) -> Html {
@@ -33,10 +34,9 @@ fn draw_heading(page: Page) -> Html {
   ])
 }
 
-fn draw_puzzle(page: Page, cell: Area, puzzle: Puzzle) -> Html {
-  colors = theme(page.level)
+fn draw_puzzle(cell: Area, colors: Theme, puzzle: Puzzle) -> Html {
   worked = Working.of(puzzle.solution)
-  wall = Wall.within(Area { ..cell, height: cell.height * 2 / 5 }, page.rows)
+  wall = Wall.within(Area { ..cell, height: cell.height * 2 / 5 }, puzzle.pyramid.rows)
   size = min(wall.number_size(puzzle.pyramid.top()), wall.brick_height * 2 / 5)
   var parts: List<Html> = [wall.draw(puzzle.clues.keys(), colors.tint)]
   for brick, number in puzzle.solution.numbers {

@@ -1,6 +1,6 @@
-import ./pyramid { max_rows, min_rows }
 import ./model { all_bricks, all_rows, brick_at, choices, is_basis, level_for, needs_every_clue }
 import ./model { fair_bottoms, number_in, numbers_in }
+import ./pyramid { max_rows, min_rows }
 
 // Makes a lesson's next question, and returns its puzzle at this level.
 pub fn next_puzzle(edit maker: Maker, top: Top, level: Level) -> Puzzle {

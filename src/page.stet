@@ -1,6 +1,7 @@
 // What sheets and keys have in common: the paper, the heading and the places of the pyramids.
 import markup
 import ./drawing { Area, Style, gray, name_at_right, rule, text }
+import ./page_kind { Kind, Look, Owner, Theme }
 import ./pyramid { Rows }
 import ./solver { Level }
 
@@ -8,17 +9,6 @@ pub table Paper | width: Int | height: Int {
   a4            | 2100       | 2970
   letter        | 2159       | 2794
 }
-
-pub data Theme { label: Str, color: Str, tint: Str }
-
-pub table theme(level: Level) -> Theme {
-  :adding   => Theme { label: "Adding only", color: "#1b7a4b", tint: "#d5f0df" }
-  :backward => Theme { label: "Working backward", color: "#1c5fae", tint: "#d7e7fa" }
-  :unknown  => Theme { label: "Using an unknown", color: "#a8430d", tint: "#fde3cc" }
-}
-
-// Every sheet of a class set looks like this, so that the class can't tell who has the easy one.
-pub const class_theme = Theme { label: "Number pyramids", color: "#5b3f9e", tint: "#e6dff5" }
 
 const margin = 150
 const heading_height = 380
@@ -51,16 +41,6 @@ pub fn Grid.for_only(self, count: Int) -> Grid {
   Grid { across, down: min(@down, count.ceil_div(across)) }
 }
 
-// Whose a page of a class set is. A spare is for whoever turns out to need it.
-pub type Owner = pupil(Text) | spare(Int)
-
-pub fn Owner.name(self) -> Text {
-  match self {
-    :pupil(name) => name
-    :spare(number) => "Spare {number}"
-  }
-}
-
 // Pages are numbered from 1. The seed is printed, so that a sheet can be matched with its key.
 pub data Page {
   paper: Paper,
@@ -69,8 +49,10 @@ pub data Page {
   level: Level,
   number: Int,
   seed: Int,
-  owner: Owner? = none,  // only in a class set
+  owner: Owner = :anyone,
 }
+
+pub fn Page.look(self, kind: Kind) -> Look { Look.of(@owner, kind, @level) }
 
 pub fn Page.heading(self) -> Area {
   Area { x: margin, y: margin, width: @paper.width - 2 * margin, height: heading_height }
@@ -90,29 +72,14 @@ pub fn Page.cell(self, index: Int) -> Area {
 }
 
 // Wraps the drawings, one for each cell, in a numbered and labeled page.
-pub fn Page.finish(self, title: Str, look: Theme, heading: Html, cells: [Html]) -> Html {
-  Theme { label, color, .. } = look
-  area = @heading()
-  var parts = [
-    @top_line(if title == label { none } else { title }),  // It isn't said twice.
-    text(area.x, area.y + 115, label, Style { size: 80, color, weight: :bold }),
-    rule(area.x, area.y + 155, area.width, color, 6),
-    heading,
-  ].list()
-  for index, drawing in cells {
-    cell = @cell(index)
-    number = (@number - 1) * @grid.size() + index + 1
-    parts.push(text(cell.x, cell.y + 45, "{number})", Style { size: 48, color, weight: :bold }))
-    parts.push("<g class=\"pyramid\">\n{drawing}</g>\n")
-  }
+pub fn Page.finish(self, look: Look, heading: Html, cells: [Html]) -> Html {
+  @svg(look, [@banner(look), heading] + @numbered(cells, look.theme.color) + [@footer()])
+}
 
-  footer = "Seed {@seed} · page {@number}"
-  footer_style = Style { size: 26, color: gray, anchor: :end }
-  parts.push(text(area.right(), @paper.height - margin, footer, footer_style))
-
-  // A page with an owner goes inside a class file, which has the title and the style for them all.
-  head: Html = if @owner is none {
-    "<title>{title}: {label}</title>\n{print_style(@paper)}\n"
+fn Page.svg(self, look: Look, parts: [Html]) -> Html {
+  // A class file has one title and one style for all of its pages.
+  head: Html = if look.file_title is some(title) {
+    "<title>{title}: {look.theme.label}</title>\n{print_style(@paper)}\n"
   } else {
     ""
   }
@@ -125,6 +92,17 @@ pub fn Page.finish(self, title: Str, look: Theme, heading: Html, cells: [Html]) 
     """
 }
 
+// The title, the owner's name and the label, above a rule.
+fn Page.banner(self, look: Look) -> Html {
+  Theme { label, color, .. } = look.theme
+  area = @heading()
+  Html.join([
+    @top_line(look.title),
+    text(area.x, area.y + 115, label, Style { size: 80, color, weight: :bold }),
+    rule(area.x, area.y + 155, area.width, color, 6),
+  ])
+}
+
 fn Page.top_line(self, title: Str?) -> Html {
   area = @heading()
   var line: Html = "", room = area.width
@@ -133,12 +111,31 @@ fn Page.top_line(self, title: Str?) -> Html {
     room -= title_width
   }
 
-  if @owner?.name() is some(name) {
+  if @owner.name() is some(name) {
     size = min(max_name_size, 100 * room / name.char_list().sum(widest))
     line.add(name_at_right(area.right(), area.y + 25, name, size))
   }
 
   line
+}
+
+// The questions' numbers go on from the page before.
+fn Page.numbered(self, cells: [Html], color: Str) -> List<Html> {
+  var parts = List<Html>()
+  for index, drawing in cells {
+    cell = @cell(index)
+    number = (@number - 1) * @grid.size() + index + 1
+    parts.push(text(cell.x, cell.y + 45, "{number})", Style { size: 48, color, weight: :bold }))
+    parts.push("<g class=\"pyramid\">\n{drawing}</g>\n")
+  }
+
+  parts
+}
+
+// An old page is known by its footer, so this has to be the last thing that's drawn.
+fn Page.footer(self) -> Html {
+  style = Style { size: 26, color: gray, anchor: :end }
+  text(@heading().right(), @paper.height - margin, "Seed {@seed} · page {@number}", style)
 }
 
 // A percentage of the font size. An SVG can't measure text, so this is a safe guess.

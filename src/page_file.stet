@@ -1,12 +1,7 @@
 // Names a page's file, and tells a file that this program saved from a teacher's own. A page says
 // in its title and footer which one it is, so the folder needs no list of them.
-import ./page { theme }
+import ./page_kind { Kind, theme }
 import ./solver { Level }
-
-pub table Kind | infix: Str | title: Str {
-  sheet        | ""         | "Number pyramids"
-  key          | "-key"     | "Number pyramids · worked key"
-}
 
 // Pages are numbered from 1.
 pub data PageFile { level: Level, kind: Kind, number: Int }

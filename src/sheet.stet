@@ -1,9 +1,10 @@
 // Draws the pupil's sheet. It's given only the questions, so it has no answers to give away.
 import markup
 import ./drawing { Area, Style, Wall, faint, gray, rule, text }
-import ./page { Page, Theme, class_theme, theme }
-import ./page_file { Kind }
+import ./page { Page }
+import ./page_kind { Look, Theme }
 import ./puzzle { Question }
+import ./pyramid { Rows }
 import ./solver { Level, is_honest }
 
 const line_spacing = 90
@@ -24,18 +25,18 @@ pub fn draw(page: Page, questions: [Question]) -> Html {
     (question.unknown is not none) == (page.level is :unknown)
   }
 
-  cells = List.filled_by(questions.size, at => draw_puzzle(page, page.cell(at), questions[at]))
-  page.finish(Kind.sheet.title, look(page), draw_heading(page), cells)
+  look = page.look(:sheet)
+  cells = List.filled_by(questions.size, at => {
+    draw_puzzle(page.cell(at), page.rows, look.theme, questions[at])
+  })
+
+  page.finish(look, draw_heading(page, look), cells)
 }
 
-fn look(page: Page) -> Theme {
-  if page.owner is none { theme(page.level) } else { class_theme }
-}
-
-fn draw_heading(page: Page) -> Html {
+fn draw_heading(page: Page, look: Look) -> Html {
   area = page.heading()
   rule_text = "Each brick is the sum of the two beneath it. Fill in the empty bricks."
-  name_line: Html = if page.owner is some(:pupil(_)) { "" } else { draw_name_line(area) }
+  name_line: Html = if look.has_name_line { draw_name_line(area) } else { "" }
   Html.join([
     name_line,
     text(area.x, area.y + 230, rule_text, Style { size: 40 }),
@@ -51,10 +52,9 @@ fn draw_name_line(area: Area) -> Html {
 }
 
 // A pyramid, above lines for the pupil's working.
-fn draw_puzzle(page: Page, cell: Area, question: Question) -> Html {
+fn draw_puzzle(cell: Area, rows: Rows, colors: Theme, question: Question) -> Html {
   Question { clues, unknown } = question
-  colors = look(page)
-  wall = Wall.within(Area { ..cell, height: cell.height * 3 / 5 }, page.rows)
+  wall = Wall.within(Area { ..cell, height: cell.height * 3 / 5 }, rows)
   largest = clues.values().max() else panic("a puzzle has clues")
   style = Style { size: wall.number_size(largest), weight: :bold }
   var parts: List<Html> = [wall.draw(clues.keys(), colors.tint)]

@@ -1,5 +1,6 @@
 import ./model { all_bricks, brick_at, numbers_in }
-import ./page { Grid, Owner }
+import ./page { Grid }
+import ./page_kind { Owner, theme }
 import ./pyramid { Brick }
 import ./reader { labels_in, read_pyramids, words_around_pyramids }
 
