@@ -1,24 +1,24 @@
 import ./class_list { Pupil }
 import ./class_set
-import ./lesson { Handout, Request }
 import ./page_file { PageFile }
+import ./printout { Printout, Request, pairs_in }
 import ./reader { pages_in }
 import ./solver { Level }
 
-fn set_for(pupil: Str, level: Level, paper: Paper, seed: Int) -> Handout {
+fn set_for(pupil: Str, level: Level, paper: Paper, seed: Int) -> Printout {
   pupils = [Pupil { name: pupil, level }, Pupil { name: "Zoë", level: :unknown }]
   request = Request { tops: [1000, 2000, 3000], rows: 4, paper, seed }
-  class_set.prepare(request, pupils).handouts[0]
+  class_set.prepare(request, pupils)
 }
 
-const sample = set_for("Ada", :adding, :a4, seed: 1)
+const sample = pairs_in(set_for("Ada", :adding, :a4, seed: 1))[0]
 
 fn is_class_file(file_name: Str, html: [u8]) -> Bool {
   named(file_name) is some(kind) and is_bound_in(kind, html.utf8_lossy())
 }
 
-fn check_known(made: Handout) {
-  Handout { sheet, key } = made
+fn check_known(made: Printout) {
+  [sheet, key] = made.files else panic("there are two files")
   expect is_class_file(sheet.name, sheet.contents) and is_class_file(key.name, key.contents)
   expect not is_class_file(sheet.name, key.contents) and not is_class_file(key.name, sheet.contents)
 }
@@ -35,7 +35,7 @@ test "each class file is known under its own name, and not under the other's" (
 test "so is each file of a set with spares" {
   request = Request { tops: [1000, 2000, 3000], rows: 4, paper: :a4, seed: 1 }
   pupils = [Pupil { name: "Ada", level: :adding }]
-  check_known(class_set.prepare(request, pupils, has_spares: true).handouts[0])
+  check_known(class_set.prepare(request, pupils, has_spares: true))
 }
 
 test "a name that looks like markup doesn't hide it" {

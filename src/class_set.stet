@@ -4,10 +4,10 @@ import random
 import ./class_file
 import ./class_list { Pupil, max_pupils }
 import ./key
-import ./lesson { File, Handout, Lesson, Request, choose_tops, grid_for }
 import ./maker { Maker, Top, is_made_for, roomy_top }
 import ./page { Grid, Page }
 import ./page_kind { Owner, spare_name }
+import ./printout { File, Printout, Request, choose_tops, grid_for }
 import ./puzzle { Puzzle }
 import ./pyramid { Rows }
 import ./repeats { Plan }
@@ -25,7 +25,7 @@ data Assignment { seat: Seat, puzzles: List<Puzzle> }
 // The pages so far. Each sheet is in the same place as its key.
 data Stacks { sheets: List<Html> = [], keys: List<Html> = [] }
 
-pub fn prepare(request: Request, pupils: [Pupil], has_spares: Bool = false) -> Lesson {
+pub fn prepare(request: Request, pupils: [Pupil], has_spares: Bool = false) -> Printout {
   require pupils.size <= max_pupils
   claim fails == any top in request.tops { top < roomy_top(request.rows) }
   claim if succeeds and not request.tops.is_empty() { result.tops == request.tops }
@@ -60,16 +60,11 @@ pub fn prepare(request: Request, pupils: [Pupil], has_spares: Bool = false) -> L
   spares: List<Seat> = if has_spares { spare_seats(pupils, seed) } else { [] }
   assignments = assign_class(search, tops, named, spares)
   Stacks { sheets, keys } = draw_class(Request { ..request, tops }, named + spares, assignments)
-  handout = Handout {
-    sheet: File { name: class_file.name(:sheet), contents: class_file.bind(:sheet, paper, sheets) },
-    key: File { name: class_file.name(:key), contents: class_file.bind(:key, paper, keys) },
-  }
-
-  Lesson { tops, handouts: [handout] }
-}
-
-pub fn pages_for_each(rows: Rows, tops: [Top]) -> Int {
-  tops.size.ceil_div(grid_for(rows, tops).size())
+  files: List<File> = [
+    File { name: class_file.name(:sheet), contents: class_file.bind(:sheet, paper, sheets) },
+    File { name: class_file.name(:key), contents: class_file.bind(:key, paper, keys) },
+  ]
+  Printout { tops, files }
 }
 
 // There's one at each level, with a number of its own that's not a pupil's name.

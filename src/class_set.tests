@@ -1,5 +1,7 @@
+import ./lesson
 import ./page { Paper }
 import ./page_kind { theme }
+import ./printout { pages_for_each }
 import ./pyramid { max_rows, min_rows }
 import ./reader { labels_in, pages_in, read_pyramids, words_around_pyramids }
 import ./teacher { Marked, check_repeats, mark_page, levels_named_on }
@@ -23,8 +25,8 @@ fn spares_in(keys: [Text], pages_each: Int) -> List<Pupil> {
 // Marks each pupil's pages against the key with their name, and then compares the pupils. Whoever
 // is handed a spare is marked as one of them.
 fn mark(request: Request, listed: [Pupil], pages_each: Int, has_spares: Bool = false) {
-  Lesson { tops, handouts } = prepare(request, listed, has_spares)
-  [Handout { sheet: sheet_file, key: key_file }] = handouts else panic("there are two files")
+  Printout { tops, files } = prepare(request, listed, has_spares)
+  [sheet_file, key_file] = files else panic("there are two files")
   expect sheet_file.name == "class.html" and key_file.name == "class-key.html"
   expect request.tops.is_empty() or tops == request.tops
   sheets = pages_in(sheet_file.contents)
@@ -113,7 +115,7 @@ test "tops are picked as for a lesson, and typing them in makes the same set" (
 
 fn sheets_for(paper: Paper, seed: Int) -> Text {
   request = Request { tops: [500, 600], rows: 4, paper, seed }
-  prepare(request, class_of(Level.all)).handouts[0].sheet.contents
+  prepare(request, class_of(Level.all)).files[0].contents
 }
 
 test "the paper changes the pages' size, and not their puzzles" {
@@ -167,9 +169,9 @@ fn check_pupils_unchanged(request: Request, pupils: [Pupil]) {
   plain = prepare(request, pupils)
   spared = prepare(request, pupils, has_spares: true)
   expect spared.tops == plain.tops
-  (before, after) = (plain.handouts[0], spared.handouts[0])
-  expect after.sheet.contents.starts_with(before.sheet.contents.trim_suffix("</body>\n"))
-  expect after.key.contents.starts_with(before.key.contents.trim_suffix("</body>\n"))
+  for at, before in plain.files {
+    expect spared.files[at].contents.starts_with(before.contents.trim_suffix("</body>\n"))
+  }
 }
 
 type FewTops = List<Top> where it.size <= 3
@@ -198,8 +200,7 @@ test "a spare's number doesn't tell its level" {
 test "the spares skip a number that's a pupil's name" {
   pupils = ["Spare 3", "Spare 1", "Spare 4", "Spare 20"].map(name => Pupil { name, level: :adding })
   request = Request { tops: [100], rows: 3, paper: :a4, seed: 1 }
-  Handout { sheet, key } = prepare(request, pupils, has_spares: true).handouts[0]
-  for file in [sheet, key] {
+  for file in prepare(request, pupils, has_spares: true).files {
     names = pages_in(file.contents).flat_map(words_around_pyramids)
     expect names.filter(words => words.starts_with("Spare ")).join("|")
       == "Spare 3|Spare 1|Spare 4|Spare 20|Spare 2|Spare 5|Spare 6"

@@ -1,25 +1,16 @@
-// Turns a teacher's request into finished pages.
+// Turns a teacher's request into a sheet and a key at each level, with a file for each page.
 import ./key
-import ./maker { Maker, Top, roomy_top, smallest_top }
-import ./page { Grid, Page, Paper }
+import ./maker { Maker, roomy_top, smallest_top }
+import ./page { Page }
 import ./page_file { PageFile }
+import ./printout { File, Printout, Request, choose_tops, grid_for }
 import ./puzzle { Puzzle }
-import ./pyramid { Pyramid, Rows }
+import ./pyramid { Pyramid }
 import ./repeats { Plan }
 import ./sheet
 import ./solver { Level }
 
-// With no tops, the lesson fills one page with tops of its own.
-pub data Request { tops: List<Top>, rows: Rows, paper: Paper, seed: Int }
-
-pub data File { name: Text, contents: Text }
-
-// One page of one level.
-pub data Handout { sheet: File, key: File }
-
-pub data Lesson { tops: List<Top>, handouts: List<Handout> }
-
-pub fn prepare(request: Request) -> Lesson {
+pub fn prepare(request: Request) -> Printout {
   claim if succeeds and not request.tops.is_empty() { result.tops == request.tops }
   claim fails == any top in request.tops { top < smallest_top(request.rows) }
   claim if succeeds and request.tops.is_empty() {
@@ -36,7 +27,7 @@ pub fn prepare(request: Request) -> Lesson {
   plan = Plan { levels: Level.all.list(), tops, given: List.filled(tops.size, List<Pyramid>()) }
   questions = repeats.replace_all(edit search, plan, found)
   grid = grid_for(rows, tops)
-  var handouts = List<Handout>()
+  var files = List<File>()
   for place, level in Level.all {
     var number = 0
     for on_page in questions.chunks(grid.size()) {
@@ -48,35 +39,17 @@ pub fn prepare(request: Request) -> Lesson {
         puzzle.pyramid.rows == rows and puzzle.solution.level() == level
       }
 
-      handouts.push(Handout {
-        sheet: File {
-          name: PageFile { level, kind: :sheet, number }.name(),
-          contents: sheet.draw(page, puzzles.map(puzzle => puzzle.question())).xml(),
-        },
-        key: File {
-          name: PageFile { level, kind: :key, number }.name(),
-          contents: key.draw(page, puzzles).xml(),
-        },
+      files.push(File {
+        name: PageFile { level, kind: :sheet, number }.name(),
+        contents: sheet.draw(page, puzzles.map(puzzle => puzzle.question())).xml(),
+      })
+
+      files.push(File {
+        name: PageFile { level, kind: :key, number }.name(),
+        contents: key.draw(page, puzzles).xml(),
       })
     }
   }
 
-  Lesson { tops, handouts }
-}
-
-// Takes a new search, and leaves it ready to make the puzzles for these tops.
-pub fn choose_tops(edit search: Maker, request: Request) -> List<Top> {
-  Request { rows, seed, .. } = request
-  picked = search.any_tops(Grid.fullest(rows, roomy_top(rows)).size())
-  tops = if request.tops.is_empty() { picked } else { request.tops }
-
-  // A page doesn't say who chose its tops, so typing in the picked ones gives the same puzzles.
-  // Other tops start the seed afresh, as they did on the pages that teachers have already printed.
-  if tops != picked { search = Maker.new(rows, seed) }
-  tops
-}
-
-pub fn grid_for(rows: Rows, tops: [Top]) -> Grid {
-  largest = tops.max() else panic("there's at least one top")
-  Grid.fullest(rows, largest).for_only(tops.size)
+  Printout { tops, files }
 }

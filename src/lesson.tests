@@ -1,14 +1,17 @@
-import ./pyramid { max_rows, min_rows }
+import ./maker { Top }
+import ./page { Paper }
+import ./printout { pairs_in }
+import ./pyramid { Rows, max_rows, min_rows }
 import ./reader { words_around_pyramids }
 import ./teacher { Marked, check_repeats, mark_page, levels_named_on }
 
-fn mark_pages(handouts: [Handout], request: Request) {
+fn mark_pages(made: Printout, request: Request) {
   rows = request.rows
   var sheets = Map<Text, List<Marked>>()
-  for handout in handouts {
-    for marked in mark_page(handout.sheet.contents, handout.key.contents, rows, request.paper) {
-      expect levels_named_on(handout.sheet.contents) == [marked.level]
-      expect levels_named_on(handout.key.contents) == [marked.level]
+  for pair in pairs_in(made) {
+    for marked in mark_page(pair.sheet.contents, pair.key.contents, rows, request.paper) {
+      expect levels_named_on(pair.sheet.contents) == [marked.level]
+      expect levels_named_on(pair.key.contents) == [marked.level]
       sheets.get_or_insert(marked.level, []).push(marked)
     }
   }
@@ -21,7 +24,7 @@ fn mark_pages(handouts: [Handout], request: Request) {
   check_repeats(sheets.values())
 }
 
-fn mark(request: Request) { mark_pages(prepare(request).handouts, request) }
+fn mark(request: Request) { mark_pages(prepare(request), request) }
 
 test "the printed sheets and keys keep every rule" (rows: Rows, top: Top, paper: Paper, seed: Int) {
   mark(Request { tops: [max(top, roomy_top(rows))], rows, paper, seed })
@@ -40,13 +43,13 @@ table label_and_advice(level: Level) -> (Str, Str) {
 }
 
 test "each page has its own level's label and advice, and says nothing else" {
-  handouts = prepare(Request { tops: [50, 60, 70], rows: 5, paper: :a4, seed: 7 }).handouts
+  made = prepare(Request { tops: [50, 60, 70], rows: 5, paper: :a4, seed: 7 })
   level = each(Level.all)
   (label, advice) = label_and_advice(level)
-  pages = handouts.filter(handout => handout.sheet.name.starts_with(level.name))
+  pages = pairs_in(made).filter(pair => pair.sheet.name.starts_with(level.name))
   endings: List<List<Text>> = [["1)", "2)", "Seed 7 · page 1"], ["3)", "Seed 7 · page 2"]]
   expect pages.size == endings.size
-  for at, handout in pages {
+  for at, pair in pages {
     rule = "Each brick is the sum of the two beneath it. Fill in the empty bricks."
     sheet_heading: List<Text> = ["Number pyramids", label, "Name", rule, advice]
     key_heading: List<Text> = [
@@ -56,8 +59,8 @@ test "each page has its own level's label and advice, and says nothing else" {
       "The shaded bricks are the clues.",
       "The letters show one order to work in.",
     ]
-    expect words_around_pyramids(handout.sheet.contents) == sheet_heading + endings[at]
-    expect words_around_pyramids(handout.key.contents) == key_heading + endings[at]
+    expect words_around_pyramids(pair.sheet.contents) == sheet_heading + endings[at]
+    expect words_around_pyramids(pair.key.contents) == key_heading + endings[at]
   }
 }
 
@@ -68,11 +71,12 @@ test "with no tops, it fills one page with rising tops, up to three times the ta
 ) {
   lowest = [16, 32, 64, 128, 256, 512][rows - min_rows]
   request = Request { tops: [], rows, paper, seed }
-  Lesson { tops, handouts } = prepare(request)
-  expect tops.size == [6, 4, 2, 2, 1, 1][rows - min_rows] and handouts.size == 3
+  made = prepare(request)
+  tops = made.tops
+  expect tops.size == [6, 4, 2, 2, 1, 1][rows - min_rows] and made.files.size == 6
   expect tops.is_sorted() and Set.of(tops).size == tops.size
   expect tops.all(top => lowest <= top <= 3 * lowest)
-  mark_pages(handouts, Request { ..request, tops })
+  mark_pages(made, Request { ..request, tops })
 }
 
 test "the tops that a lesson shows make it again, whoever chose them" (

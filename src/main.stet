@@ -4,9 +4,10 @@ import io
 import system
 import ./class_list { BadList, Pupil }
 import ./class_set { NoRoomForClass }
-import ./lesson { Request }
+import ./lesson
 import ./maker { Top, TopTooSmall, roomy_top }
 import ./page { Paper }
+import ./printout { Request, pages_for_each }
 import ./pyramid { Rows }
 import ./saving
 import ./solver { Level }
@@ -83,21 +84,17 @@ fn main() -> u8 {
   }
 
   folder: Path = if options.out is some(named) { named.path() } else { "sheets" }
-  removed = saving.replace_pages(folder, prepared.handouts) catch e {
+  removed = saving.replace_pages(folder, prepared.files) catch e {
     return io.report(3, "pyramids: {e}")
   }
 
   Console.print("Tops: {prepared.tops.map(top => "{top}").join(" ")}")
   Console.print("Seed: {seed}")
   if class is some(pupils) {
-    print_class(pupils, options.spares, class_set.pages_for_each(options.rows, prepared.tops))
+    print_class(pupils, options.spares, pages_for_each(options.rows, prepared.tops))
   }
 
-  for handout in prepared.handouts {
-    Console.print("{folder}/{handout.sheet.name}")
-    Console.print("{folder}/{handout.key.name}")
-  }
-
+  for file in prepared.files { Console.print("{folder}/{file.name}") }
   if removed > 0 { Console.print("Old pages removed: {removed}") }
   0
 }

@@ -1,6 +1,7 @@
-import ./lesson { Request }
+import ./lesson
 import ./maker { Top, roomy_top }
 import ./page { Paper }
+import ./printout { Request }
 import ./pyramid { Rows }
 
 // These were saved before sheets had a mark. Never make them again: they stand for what's already
@@ -19,8 +20,7 @@ test "each page of a lesson is known under its own name, and under no other" (
   seed: Int,
 ) {
   tops: List<Top> = List.filled(3, max(top, roomy_top(rows)))
-  handouts = lesson.prepare(Request { tops, rows, paper, seed }).handouts
-  files = handouts.map(handout => handout.sheet) + handouts.map(handout => handout.key)
+  files = lesson.prepare(Request { tops, rows, paper, seed }).files
   for file in files {
     for other in files {
       expect is_page(other.name, file.contents) == (other.name == file.name)

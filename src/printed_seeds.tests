@@ -4,8 +4,9 @@ import codec
 import sha256
 import ./class_list { Pupil }
 import ./class_set
-import ./lesson { Lesson, Request }
+import ./lesson
 import ./maker { Top }
+import ./printout { Printout, Request, pairs_in }
 import ./pyramid { Numbers, Rows }
 import ./reader { read_pyramids }
 import ./solver { Level }
@@ -17,8 +18,8 @@ fn spelled_out(clues: Numbers) -> Text {
 }
 
 // Stands for every clue on the sheets, in order.
-fn digest_of_clues(made: Lesson) -> Text {
-  sheets = made.handouts.map(handout => handout.sheet.contents).join("")
+fn digest_of_clues(made: Printout) -> Text {
+  sheets = pairs_in(made).map(pair => pair.sheet.contents).join("")
   puzzles = read_pyramids(sheets).map(drawn => spelled_out(drawn.numbers))
   codec.hex(sha256.sha256("[{puzzles.join(", ")}]")[..8])
 }

@@ -1,15 +1,15 @@
 // Replaces the pages in a folder, which may hold a teacher's own files too.
 import io
 import ./class_file
-import ./lesson { Handout }
 import ./page_file { PageFile }
+import ./printout { File }
 
 // The fullest page is about 20 KB, so an SVG file that's larger than this needn't be read.
 const max_page_bytes = 1_000_000
 
 // Returns how many old pages it removed, apart from those whose names it used again. A class file
 // counts as one.
-pub fn replace_pages(folder: Path, handouts: [Handout]) -> Int {
+pub fn replace_pages(folder: Path, new_files: [File]) -> Int {
   // So a run that stops partway never leaves pages of two runs.
   claim before io.save(_, _, _) { clear_out(folder) returned _ }
 
@@ -26,27 +26,22 @@ pub fn replace_pages(folder: Path, handouts: [Handout]) -> Int {
   ]
 
   // A blocked name stops the run before it changes anything.
-  claim before clear_out(_) { check_names(folder, handouts) returned _ }
+  claim before clear_out(_) { check_names(folder, new_files) returned _ }
 
   io.make_folders(folder)
   _lock = io.lock("{folder}/")
-  check_names(folder, handouts)
+  check_names(folder, new_files)
   var removed = clear_out(folder)
-  for handout in handouts {
-    io.save("{folder}/{handout.sheet.name}", handout.sheet.contents)
-    io.save("{folder}/{handout.key.name}", handout.key.contents)
-    _ = removed.swap_remove(handout.sheet.name)
-    _ = removed.swap_remove(handout.key.name)
+  for file in new_files {
+    io.save("{folder}/{file.name}", file.contents)
+    _ = removed.swap_remove(file.name)
   }
 
   removed.size
 }
 
-fn check_names(folder: Path, handouts: [Handout]) {
-  for handout in handouts {
-    check_name(folder, handout.sheet.name)
-    check_name(folder, handout.key.name)
-  }
+fn check_names(folder: Path, new_files: [File]) {
+  for file in new_files { check_name(folder, file.name) }
 }
 
 // Fails if the name is held by something that a run may not replace.

@@ -2,30 +2,31 @@ import file_details
 import system { FakeDisk }
 import ./class_list { Pupil }
 import ./class_set
-import ./lesson { File, Request }
+import ./lesson
 import ./maker { Top }
+import ./printout { Request }
 
 with Fs, Disk, FileInfo, FileControl = FakeDisk.new()
 
 // Two of these tops fill a page.
-fn handouts_for(pages: Size, seed: Int) -> List<Handout> {
+fn lesson_of(pages: Size, seed: Int) -> List<File> {
   tops: List<Top> = List.filled(2 * pages, 1000)
-  lesson.prepare(Request { tops, rows: 4, paper: :a4, seed }).handouts
+  lesson.prepare(Request { tops, rows: 4, paper: :a4, seed }).files
 }
 
-const long_lesson = handouts_for(2, seed: 1)
-const short_lesson = handouts_for(1, seed: 2)
+const long_lesson = lesson_of(2, seed: 1)
+const short_lesson = lesson_of(1, seed: 2)
 
-fn class_of(size: Size, tops: List<Top>, seed: Int) -> List<Handout> {
+fn class_of(size: Size, tops: List<Top>, seed: Int) -> List<File> {
   pupils = List.filled_by(size, at => Pupil { name: "Pupil {at}", level: :adding })
-  class_set.prepare(Request { tops, rows: 4, paper: :a4, seed }, pupils).handouts
+  class_set.prepare(Request { tops, rows: 4, paper: :a4, seed }, pupils).files
 }
 
 const old_class = class_of(2, [100], seed: 1)
 const new_class = class_of(1, [100], seed: 2)
 
 // Every other pairing than two lessons. The old run has seed 1, and the new one seed 2.
-fn old_and_new(pairing: Int) -> ([Handout], [Handout]) {
+fn old_and_new(pairing: Int) -> ([File], [File]) {
   match pairing {
     0 => (old_class, short_lesson)
     1 => (long_lesson, new_class)
@@ -105,20 +106,20 @@ test "either kind of run clears out the other, and a class file counts as one pa
 
 test "that goes for a class file that's larger than any page" {
   large = class_of(40, List.filled(20, 1000), seed: 1)
-  expect large[0].sheet.contents.size > max_page_bytes
+  expect large[0].contents.size > max_page_bytes
   _ = replace_pages("sheets", large)
   expect replace_pages("sheets", short_lesson) == 2
   expect count_pages_of(seed: 1) == 0
 }
 
 test "a teacher's own class.html stays, until its name is needed" {
-  own = each("", "<!doctype html>\n<h1>7B</h1>\n".repeat(9), old_class[0].key.contents)
+  own = each("", "<!doctype html>\n<h1>7B</h1>\n".repeat(9), old_class[1].contents)
   io.make_folders("sheets")
   io.save("sheets/class.html", own)
   expect replace_pages("sheets", short_lesson) == 0
   expect io.read_text("sheets/class.html") == own
   expect replace_pages("sheets", new_class) == 6
-  expect io.read_text("sheets/class.html") == new_class[0].sheet.contents
+  expect io.read_text("sheets/class.html") == new_class[0].contents
 }
 
 test "so does a link to a class file, or one that can't be read" {
@@ -164,10 +165,10 @@ test "a run that can't replace a teacher's own sheets leaves their own key too" 
 
 // Puts a teacher's own files under the names of a sheet and its key, and then runs in some way that
 // may stop partway.
-fn check_own_files(run: fn([Handout])) {
+fn check_own_files(run: fn([File])) {
   (before, after) = old_and_new(each(0..2))
   _ = replace_pages("sheets", before)
-  wanted = [after[0].sheet, after[0].key]
+  wanted = [after[0], after[1]]
   for file in wanted { io.save("sheets/{file.name}", "My notes") }
   run(after)
   for file in wanted {
@@ -178,30 +179,30 @@ fn check_own_files(run: fn([Handout])) {
 
 test "a teacher's own file goes only when its new page arrives, whichever call fails" {
   calls = each(0..=200)
-  check_own_files(handouts => {
+  check_own_files(files => {
     Fs.failing_calls = [calls]
-    _ = replace_pages("sheets", handouts) catch _ {}
+    _ = replace_pages("sheets", files) catch _ {}
     if calls == 200 { expect not Fs.failing_calls.is_empty() }  // So every call has had its turn.
   })
 }
 
 test "or if the disk is full" {
-  check_own_files(handouts => {
+  check_own_files(files => {
     Fs.fullness = each(:filling, :full)
-    expect replace_pages("sheets", handouts) fails io.Error { reason: :full, .. }
+    expect replace_pages("sheets", files) fails io.Error { reason: :full, .. }
   })
 }
 
 test "or whenever the power is cut" {
-  check_own_files(handouts => {
+  check_own_files(files => {
     Disk.power_loss_after = each(0..30)
-    _ = replace_pages("sheets", handouts) catch _ {}
+    _ = replace_pages("sheets", files) catch _ {}
     Disk.restart(each(0..10))
   })
 }
 
 test "an unreadable sheet whose name is needed leaves the old lesson whole" {
-  _ = replace_pages("sheets", handouts_for(1, seed: 1))
+  _ = replace_pages("sheets", lesson_of(1, seed: 1))
   file_details.chmod("sheets/backward.svg", 0)
   expect replace_pages("sheets", short_lesson) fails io.Error { path: "sheets/backward.svg", .. }
   expect count_pages_of(seed: 1) == 6 and count_pages_of(seed: 2) == 0
@@ -247,14 +248,9 @@ fn Holder.take_over(self, name: Str) {
   }
 }
 
-fn files_of(handouts: [Handout]) -> List<File> {
-  handouts.flat_map(handout => [handout.sheet, handout.key].list())
-}
-
 test "whatever holds a needed name, a run saves everything, or names it and changes nothing" {
   (before, after) = each((long_lesson, short_lesson), (old_class, new_class))
-  wanted = files_of(after)
-  name = wanted[each(0..wanted.size)].name
+  name = after[each(0..after.size)].name
   holder = each(Holder.all)
   _ = replace_pages("sheets", before)
   holder.take_over(name)
@@ -264,6 +260,6 @@ test "whatever holds a needed name, a run saves everything, or names it and chan
     expect io.list_names("sheets") == names and Fs.files == contents
   } else {
     _ = replace_pages("sheets", after)
-    for file in wanted { expect io.read_text("sheets/{file.name}") == file.contents }
+    for file in after { expect io.read_text("sheets/{file.name}") == file.contents }
   }
 }
