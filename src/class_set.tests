@@ -1,5 +1,4 @@
 import ./lesson
-import ./page { Paper }
 import ./page_kind { theme }
 import ./printout { pages_for_each }
 import ./pyramid { max_rows, min_rows }

@@ -1,13 +1,11 @@
 // Turns a teacher's request into a sheet and a key at each level, with a file for each page.
-import ./key
 import ./maker { Maker, roomy_top, smallest_top }
 import ./page { Page }
 import ./page_file { PageFile }
-import ./printout { File, Printout, Request, choose_tops, grid_for }
-import ./puzzle { Puzzle }
+import ./printout { DrawnPage, File, Printout, Request, choose_tops }
 import ./pyramid { Pyramid }
 import ./repeats { Plan }
-import ./sheet
+import ./seating { Seat }
 import ./solver { Level }
 
 pub fn prepare(request: Request) -> Printout {
@@ -20,36 +18,30 @@ pub fn prepare(request: Request) -> Printout {
       }
   }
 
-  Request { rows, paper, seed, .. } = request
-  var search = Maker.new(rows, seed)
-  tops = choose_tops(edit search, request)
-  found = tops.map(top => search.for_lesson(top))
-  plan = Plan { levels: Level.all.list(), tops, given: List.filled(tops.size, List<Pyramid>()) }
-  questions = repeats.replace_all(edit search, plan, found)
-  grid = grid_for(rows, tops)
-  var files = List<File>()
-  for place, level in Level.all {
-    var number = 0
-    for on_page in questions.chunks(grid.size()) {
-      number += 1
-      page = Page { paper, rows, grid, level, number, seed }
-      puzzles = on_page.map(question => copy question[place])
-      prove every question in on_page { questions.has(question) }
-      prove every puzzle in puzzles {
-        puzzle.pyramid.rows == rows and puzzle.solution.level() == level
-      }
-
-      files.push(File {
-        name: PageFile { level, kind: :sheet, number }.name(),
-        contents: sheet.draw(page, puzzles.map(puzzle => puzzle.question())).xml(),
-      })
-
-      files.push(File {
-        name: PageFile { level, kind: :key, number }.name(),
-        contents: key.draw(page, puzzles).xml(),
-      })
-    }
+  // There's one sheet at each level.
+  claim before printout.draw(_, seats, _) {
+    seats.size == Level.all.size and every at, seat in seats { seat.level == Level.all[at] }
   }
 
-  Printout { tops, files }
+  var search = Maker.new(request.rows, request.seed)
+  tops = choose_tops(edit search, request)
+  seats = Level.all.map(level => Seat { owner: :anyone, level })
+  found = tops.map(top => search.for_lesson(top))
+  plan = Plan { levels: Level.all.list(), tops, given: List.filled(tops.size, List<Pyramid>()) }
+  assignments = seating.hand_out(seats, repeats.replace_all(edit search, plan, found))
+  pages = printout.draw(Request { ..request, tops }, seats, assignments)
+  Printout { tops, files: files_for(pages) }
+}
+
+fn files_for(take pages: List<DrawnPage>) -> List<File> {
+  var files = List<File>()
+  for drawn in take pages {
+    Page { level, number, .. } = drawn.page
+    sheet_name = PageFile { level, kind: :sheet, number }.name()
+    key_name = PageFile { level, kind: :key, number }.name()
+    files.push(File { name: sheet_name, contents: drawn.sheet.xml() })
+    files.push(File { name: key_name, contents: drawn.key.xml() })
+  }
+
+  files
 }
