@@ -1,6 +1,7 @@
+import ./elimination { pick_clues }
 import ./model { all_bricks, all_rows, brick_at, choices, is_basis, level_for, needs_every_clue }
 import ./model { fair_bottoms, number_in, numbers_in }
-import ./pyramid { max_rows, min_rows }
+import ./pyramid { Brick, max_rows, min_rows }
 
 // Makes a lesson's next question, and returns its puzzle at this level.
 pub fn next_puzzle(edit maker: Maker, top: Top, level: Level) -> Puzzle {
@@ -87,8 +88,8 @@ test "the same top twice gives new pyramids and new gaps" {
   [adding, backward, unknown] = maker.for_lesson(100) else panic("it has three")
   [next_adding, next_backward, next_unknown] = maker.for_lesson(100) else panic("it has three")
   expect adding.pyramid != next_adding.pyramid
-  expect layout(backward) != layout(next_backward)
-  expect layout(unknown) != layout(next_unknown)
+  expect pattern_of(backward) != pattern_of(next_backward)
+  expect pattern_of(unknown) != pattern_of(next_unknown)
 }
 
 test "asked for more tops than there are, it gives its whole range in order" {
@@ -113,7 +114,7 @@ test "the unknown puzzle never takes the only pyramid of a tight backward puzzle
   // The search would go on forever if it did. Five and seven rows have more than one pyramid, and
   // eight have too many patterns to try here.
   rows: Rows = each(3, 4, 6)
-  pyramid = Pyramid.on(tight.pattern(rows, :backward).least_bottom) else panic("it's positive")
+  pyramid = Pyramid.on(Family.tight(rows, :backward).least_bottom) else panic("it's positive")
   expect pyramid.top() == smallest_top(rows)
   for lower in choices(all_bricks(rows).filter(brick => brick != top_brick(rows)), rows - 1) {
     puzzle = Puzzle.new(pyramid, pick_clues(rows, [top_brick(rows)] + lower)) else continue
@@ -142,7 +143,7 @@ fn rank_with(faults: [Fault]) -> (Bool, Bool, Bool, Int) {
   )
   var maker = Maker.new(4, seed: 1)
   if faults.has(:used_bottom) { maker.used_bottoms.add(bottom.list()) }
-  if faults.has(:used_gaps) { maker.used_layouts.add(layout(puzzle)) }
+  if faults.has(:used_gaps) { maker.used_patterns.add(pattern_of(puzzle)) }
   maker.dullness(puzzle)
 }
 
@@ -182,7 +183,7 @@ test "a run uses no bottom row twice while there are plenty" {
 test "a run uses no pattern of gaps twice while there are plenty" {
   // Four rows have 48 backward patterns that show the top.
   var maker = Maker.new(4, seed: each(0..5))
-  patterns = List.filled_by(12, _ => layout(next_puzzle(edit maker, 500, :backward)))
+  patterns = List.filled_by(12, _ => pattern_of(next_puzzle(edit maker, 500, :backward)))
   expect Set.of(patterns).size == 12
 }
 

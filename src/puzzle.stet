@@ -3,7 +3,7 @@ import ./algebra
 import ./arithmetic { Step, ends_at, stays_inside, stays_right }
 import ./elimination { Clue }
 import ./pyramid { Brick, Numbers, Pyramid, fits }
-import ./solver { Solution, gets_stuck, is_honest, is_worked_from, opens_fully, solve, solves }
+import ./solver { Level, Solution, is_honest, is_worked_from, opens_fully, solve, solves }
 
 // The rival agrees with every clue but this one, so this one can't follow from the others.
 pub spec fn differs_only_at(rival: Pyramid, clues: Numbers, brick: Brick) -> Bool {
@@ -40,7 +40,7 @@ pub type Puzzle {
   // Its level is the easiest at which it can be finished.
   claim is_honest(@solution.level(), @pyramid.rows, @clues)
   // It's labeled as needing an unknown only when adding and subtracting get stuck.
-  claim if @solution.level() is :unknown { gets_stuck(@pyramid.rows, @clues) }
+  claim if @solution.level() is :unknown { solver.gets_stuck(@pyramid.rows, @clues) }
 
 // All that a pupil is given: the clues and, if they'll get stuck, the brick that the key calls x.
 pub data Question { clues: Numbers, unknown: Brick? }
@@ -94,6 +94,12 @@ pub fn Puzzle.new(pyramid: Pyramid, picked: [Clue]) -> Puzzle? {
 
   solution = try solve(pyramid.rows, clues)
   Puzzle { pyramid, clues, solution }
+}
+
+// Like `Puzzle.new`, but also returns none if the clues call for another level.
+pub fn Puzzle.at_level(level: Level, pyramid: Pyramid, picked: [Clue]) -> Puzzle? {
+  puzzle = try Puzzle.new(pyramid, picked)
+  if puzzle.solution.level() == level { puzzle } else { none }
 }
 
 // Elimination shows that no clue is a combination of the others. But the others may still force

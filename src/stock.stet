@@ -1,4 +1,5 @@
 // Finds many different pyramids for one top and level, including those that a random search misses.
+// Printed seeds depend on the order of its draws: see maker.stet.
 part of maker
 
 // Taller pyramids have too many patterns of clues to try them all.
@@ -16,58 +17,36 @@ pub fn Maker.find_stock(edit self, top: Top, level: Level, wanted: Int) -> Stock
   require top >= smallest_top(@rows)
   claim is_stock_of(result, @rows, top, level) and @rows == old @rows
 
-  var stock = Stock()
-  (least, layouts) = if @rows <= max_exhaustive_rows {
-    (List.filled(@rows, 1), all_patterns(@rows, level))
-  } else {
-    stock = random_stock(edit @rng, @rows, top, level, wanted)
-    pattern = tight.pattern(@rows, level)
-    (pattern.least_bottom, [pattern.shown].list())
+  if @rows <= max_exhaustive_rows {
+    return top_up(edit @rng, Stock(), Family.whole(@rows, level), top, wanted)
   }
 
-  // This goes once around all the pyramids that stand on `least` or more, from a random start.
-  var patterns = layouts.map(shown => pick_clues(@rows, shown))
-  first = random_pyramid(edit @rng, @rows, least, top)
+  found = random_puzzles(edit @rng, @rows, top, level, wanted, must_differ: true)
+  stock = Map.of(found, puzzle => (copy puzzle.pyramid.bottom(), copy puzzle))
+  top_up(edit @rng, stock, Family.tight(@rows, level), top, wanted)
+}
+
+// Goes once around the family's pyramids, from a random start, or until the stock is large enough.
+fn top_up(
+  edit rng: random.Rng,
+  take stock: Stock,
+  take family: Family,
+  top: Top,
+  wanted: Int,
+) -> Stock {
+  proved require is_stock_of(stock, family.rows, top, family.level)
+  claim is_stock_of(result, old family.rows, top, old family.level)
+
+  first = random_pyramid(edit rng, family.rows, family.least_bottom, top)
   var pyramid = copy first
   while stock.size < wanted {
-    @rng.shuffle(edit patterns)
-    for clues in patterns {
-      stock[pyramid.bottom()] = fair_puzzle(pyramid, clues, level) else continue
-      break
-    }
-
-    pyramid = next_pyramid(pyramid, least)
+    family.shuffle_patterns(edit rng)
+    if family.puzzle_on(pyramid) is some(puzzle) { stock[pyramid.bottom()] = puzzle }
+    pyramid = next_pyramid(pyramid, family.least_bottom)
     if pyramid == first { break }
   }
 
   stock
-}
-
-fn random_stock(edit rng: random.Rng, rows: Rows, top: Top, level: Level, wanted: Int) -> Stock {
-  claim is_stock_of(result, rows, top, level)
-
-  ones = List.filled(rows, 1)
-  var stock = Stock()
-  for _ in 0..max_attempts {
-    if stock.size >= wanted { break }
-    pyramid = random_pyramid(edit rng, rows, ones, top)
-    if stock.has(pyramid.bottom()) { continue }
-    clues = pick_clues(rows, candidates(edit rng, rows, level))
-    if fair_puzzle(pyramid, clues, level) is some(puzzle) { stock[pyramid.bottom()] = puzzle }
-  }
-
-  stock
-}
-
-// Every set of bricks that may be revealed: the bottom row for adding, or else the top and others.
-fn all_patterns(rows: Rows, level: Level) -> List<List<Brick>> {
-  if level is :adding { return [bricks(rows).filter(brick => brick.row == 0)] }
-  var patterns: List<List<Brick>> = [[top_brick(rows)]]
-  for brick in bricks(rows).filter(lower => lower != top_brick(rows)) {
-    patterns += patterns.filter(shown => shown.size < rows).map(shown => shown + [brick])
-  }
-
-  patterns.filter(shown => shown.size == rows)
 }
 
 // Counts up from the least row like an odometer, and wraps around. The last brick holds what's left

@@ -1,23 +1,18 @@
 // Patterns of clues that are fair with the smallest tops, where a random search seldom finds any.
-import ./pyramid { Brick, Rows, top_brick }
-import ./solver { Level }
+part of patterns
 
-// The clues are fair on this bottom row. Raising any of its numbers keeps them fair, since that
-// only leaves more room for other pyramids.
-pub data Pattern { shown: List<Brick>, least_bottom: List<Int> }
-
-pub fn pattern(rows: Rows, level: Level) -> Pattern {
-  bottom_row = List.filled_by(rows, place => Brick { row: 0, place })
+// Returns the pattern, and a bottom row on which it's fair. Raising any of those numbers keeps it
+// fair, since that only leaves more room for other pyramids.
+fn tight_pattern(rows: Rows, level: Level) -> (Pattern, List<Int>) {
   match level {
-    :adding => Pattern { shown: bottom_row, least_bottom: List.filled(rows, 1) }
-    :backward => Pattern {
-      shown: [top_brick(rows)] + bottom_row[..rows - 1],
-      least_bottom: List.filled(rows - 1, 1) + [backward_corner(rows)],
+    :adding => (bottom_row(rows), List.filled(rows, 1))
+    :backward => {
+      least_bottom = List.filled(rows - 1, 1) + [backward_corner(rows)]
+      ([top_brick(rows)] + bottom_row(rows)[..rows - 1], least_bottom)
     }
     :unknown => {
       (places, least_bottom) = unknown_pattern(rows)
-      lower = places.map(((row, place)) => Brick { row, place })
-      Pattern { shown: [top_brick(rows)] + lower, least_bottom }
+      ([top_brick(rows)] + places.map(((row, place)) => Brick { row, place }), least_bottom)
     }
   }
 }
