@@ -1,5 +1,6 @@
 // Reads a teacher's list of pupils, as it's typed or as a spreadsheet exports it.
 import unicode
+import ./quoting { as_typed, name_in, unpadded }
 import ./solver { Level }
 
 pub const max_pupils = 40
@@ -65,29 +66,4 @@ fn refusal(name: Str, others: [Pupil]) -> Fault? {
   if name.char_list().any(char => unicode.category(char) is :control) { return :control_char }
   if others.any(other => other.name == name) { return :repeated_name }
   if others.size >= max_pupils { :too_many } else { none }
-}
-
-// A spreadsheet with one column puts quotes around the whole line, and doubles those inside it.
-fn as_typed(line: Str) -> Text {
-  quoted = between_quotes(line) else return line
-  is_one_cell = not quoted.replace(`""`, "").has('"')
-  if is_one_cell { as_typed(quoted.replace(`""`, `"`)) } else { line }
-}
-
-fn between_quotes(text: Str) -> Str? { unicode.trim(text).strip_prefix(`"`)?.strip_suffix(`"`) }
-
-fn unpadded(cell: Str) -> Str {
-  unicode.trim_where(cell, char => char == '"' or char.is_space())
-}
-
-fn name_in(cell: Str) -> Text {
-  if not unpadded(cell).has('"') { return unpadded(cell) }
-
-  // It has quotes of its own, as in Robert "Bob". A spreadsheet doubles those, inside another pair.
-  written = unicode.trim(cell)
-  quoted = between_quotes(written) else return written
-
-  // In "Bob" Smith "Jr", the spaces show that the first quote and the last aren't a pair.
-  if quoted.split('"').list() is [_, gap, _, ..] and unicode.trim(gap) != gap { return written }
-  unicode.trim(quoted).replace(`""`, `"`)
 }
