@@ -3,7 +3,7 @@ import markup
 import random
 import ./class_file
 import ./class_list { Pupil, max_pupils }
-import ./maker { Maker, Top, is_made_for, roomy_top }
+import ./maker { Maker, Top, TopTooSmall, is_made_for, roomy_top }
 import ./page { Paper }
 import ./page_kind { Owner, spare_name }
 import ./printout { DrawnPage, File, Printout, Request, choose_tops }
@@ -11,8 +11,6 @@ import ./pyramid { Rows }
 import ./repeats { Plan }
 import ./seating { Assignment, Seat, cannot_copy, suits }
 import ./solver { Level }
-
-pub type NoRoomForClass { pub top: Top, pub rows: Rows }
 
 pub fn prepare(request: Request, pupils: [Pupil], has_spares: Bool = false) -> Printout {
   require pupils.size <= max_pupils
@@ -40,7 +38,7 @@ pub fn prepare(request: Request, pupils: [Pupil], has_spares: Bool = false) -> P
 
   Request { rows, paper, seed, .. } = request
   for top in request.tops {
-    if top < roomy_top(rows) { fail NoRoomForClass { top, rows } }
+    if top < roomy_top(rows) { fail TopTooSmall { top, rows } }
   }
 
   var search = Maker.new(rows, seed)

@@ -97,7 +97,7 @@ test "a top below the roomy top is refused, even for one pupil" {
   rows: Rows = each(min_rows..=max_rows)
   roomy: Top = [16, 32, 64, 128, 256, 512][rows - min_rows]
   request = Request { tops: [roomy, roomy - 1], rows, paper: :a4, seed: 1 }
-  expect prepare(request, class_of([:adding])) fails NoRoomForClass { top, .. } and top == roomy - 1
+  expect prepare(request, class_of([:adding])) fails TopTooSmall { top, .. } and top == roomy - 1
 }
 
 test "tops are picked as for a lesson, and typing them in makes the same set" (

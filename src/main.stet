@@ -3,7 +3,7 @@ import cli
 import io
 import system
 import ./class_list { BadList, Pupil }
-import ./class_set { NoRoomForClass }
+import ./class_set
 import ./lesson
 import ./maker { Top, TopTooSmall, roomy_top }
 import ./page { Paper }
@@ -35,17 +35,15 @@ Options is cli.Cli {
 // A fresh seed is short, so that it's easy to copy from a printed page.
 const fresh_seeds = 1_000_000
 
-fn report_too_small(problem: TopTooSmall) -> u8 {
+fn report_too_small(problem: TopTooSmall, is_class_set: Bool) -> u8 {
   TopTooSmall { top, rows } = problem
-  advice = "try a top of {roomy_top(rows)} or more"
-  message = "found no three fair puzzles with {rows} rows and a top of {top}: {advice}"
-  io.report(1, "pyramids: {system.unquoted_line(message)}")
-}
+  reason = if is_class_set {
+    "a top of {top} leaves no room for a class set with {rows} rows"
+  } else {
+    "found no three fair puzzles with {rows} rows and a top of {top}"
+  }
 
-fn report_no_room(problem: NoRoomForClass) -> u8 {
-  NoRoomForClass { top, rows } = problem
-  advice = "try a top of {roomy_top(rows)} or more"
-  message = "a top of {top} leaves no room for a class set with {rows} rows: {advice}"
+  message = "{reason}: try a top of {roomy_top(rows)} or more"
   io.report(1, "pyramids: {system.unquoted_line(message)}")
 }
 
@@ -77,10 +75,10 @@ fn main() -> u8 {
   seed = options.seed else Random.below(fresh_seeds)
   request = Request { tops: options.tops, rows: options.rows, paper: options.paper, seed }
   prepared = match class {
-    none => lesson.prepare(request) catch problem { return report_too_small(problem) }
-    some(pupils) => class_set.prepare(request, pupils, options.spares) catch problem {
-      return report_no_room(problem)
-    }
+    none => lesson.prepare(request)
+    some(pupils) => class_set.prepare(request, pupils, options.spares)
+  } catch problem {
+    return report_too_small(problem, is_class_set: class is not none)
   }
 
   folder: Path = if options.out is some(named) { named.path() } else { "sheets" }

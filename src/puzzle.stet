@@ -37,10 +37,9 @@ pub type Puzzle {
   // Each line of the key uses only what's revealed or already worked out.
   claim is_worked_from(@solution, @pyramid.rows, @clues)
   claim opens_fully(@solution, @pyramid.rows, @clues)
-  // Its level is the easiest at which it can be finished.
+  // Its level is the easiest that finishes it, so it needs an unknown only when adding and
+  // subtracting get stuck.
   claim is_honest(@solution.level(), @pyramid.rows, @clues)
-  // It's labeled as needing an unknown only when adding and subtracting get stuck.
-  claim if @solution.level() is :unknown { solver.gets_stuck(@pyramid.rows, @clues) }
 
 // All that a pupil is given: the clues and, if they'll get stuck, the brick that the key calls x.
 pub data Question { clues: Numbers, unknown: Brick? }

@@ -1,6 +1,6 @@
 // Works a puzzle from its clues alone, by the simplest means that do the job.
 import ./algebra { Algebra }
-import ./arithmetic { Step, after, can_follow, ends_at, fill_in, has_no_step, is_complete }
+import ./arithmetic { Step, after, can_follow, ends_at, fill_in, is_complete }
 import ./arithmetic { adding_will_do, arithmetic_will_do }
 import ./pyramid { Brick, Numbers, Pyramid, Rows, bricks, fits }
 
@@ -56,20 +56,6 @@ pub spec fn opens_fully(solution: Solution, rows: Rows, clues: Numbers) -> Bool 
   any reached: Numbers { ends_at(solution.opening, rows, clues, reached) }
 }
 
-// `reached` has all the clues and lacks a brick, and no step leads out of it. So a pupil who adds
-// and subtracts in any order stays inside it, and never finishes.
-pub spec fn is_dead_end(rows: Int, clues: Numbers, reached: Numbers) -> Bool {
-  (every brick: Brick {
-    if clues.has(brick) { reached.has(brick) }
-  })
-    and has_no_step(rows, reached)
-    and any brick: Brick { brick.is_within(rows) and not reached.has(brick) }
-}
-
-pub spec fn gets_stuck(rows: Int, clues: Numbers) -> Bool {
-  any reached: Numbers { is_dead_end(rows, clues, reached) }
-}
-
 // What each level's label promises a teacher.
 pub spec fn is_honest(level: Level, rows: Rows, clues: Numbers) -> Bool {
   match level {
@@ -90,7 +76,9 @@ pub fn solve(rows: Rows, clues: Numbers) -> Solution? {
   claim if result is some(solution) { is_worked_from(solution, rows, clues) }
   claim if result is some(solution) { opens_fully(solution, rows, clues) }
   claim if result is some(solution) { is_honest(solution.level(), rows, clues) }
-  claim if not gets_stuck(rows, clues) { result is some(solution) and solution.algebra is none }
+
+  // Clues that don't get a pupil stuck are always solved, and with no unknown.
+  claim if arithmetic_will_do(rows, clues) { result is some(solution) and solution.algebra is none }
 
   var known = copy clues
   opening = fill_in(rows, edit known)
@@ -99,7 +87,7 @@ pub fn solve(rows: Rows, clues: Numbers) -> Solution? {
     return Solution { opening, algebra: none, closing: [], numbers: known }
   }
 
-  prove is_dead_end(rows, clues, known)  // This is where a pupil gets stuck.
+  // This is where a pupil gets stuck.
   working = try shortest_algebra(rows, known)
   spec opened = SpecMap.of(known)
   known[working.unknown] = working.x
