@@ -3,11 +3,10 @@ import markup
 import random
 import ./class_file
 import ./class_list { Pupil, max_pupils }
-import ./maker { Maker, Top, TopTooSmall, is_made_for, roomy_top }
+import ./maker { Maker, Top, TopTooSmall, roomy_top }
 import ./page { Paper }
 import ./page_kind { Owner, spare_name }
 import ./printout { DrawnPage, File, Printout, Request, choose_tops }
-import ./pyramid { Rows }
 import ./repeats { Plan }
 import ./seating { Assignment, Seat, cannot_copy, suits }
 import ./solver { Level }

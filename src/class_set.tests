@@ -1,7 +1,7 @@
 import ./lesson
 import ./page_kind { theme }
 import ./printout { pages_for_each }
-import ./pyramid { max_rows, min_rows }
+import ./pyramid { Rows, max_rows, min_rows }
 import ./reader { labels_in, pages_in, read_pyramids, words_around_pyramids }
 import ./teacher { Marked, check_repeats, mark_page, levels_named_on }
 

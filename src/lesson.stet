@@ -1,11 +1,11 @@
 // Turns a teacher's request into a sheet and a key at each level, with a file for each page.
-import ./maker { Maker, roomy_top, smallest_top }
+import ./maker { Maker, Top, is_question_for, roomy_top, smallest_top }
 import ./page { Page }
 import ./page_file { PageFile }
 import ./printout { DrawnPage, File, Printout, Request, choose_tops }
 import ./pyramid { Pyramid }
 import ./repeats { Plan }
-import ./seating { Seat }
+import ./seating { Assignment, Seat, cannot_copy, suits }
 import ./solver { Level }
 
 pub fn prepare(request: Request) -> Printout {
@@ -18,19 +18,31 @@ pub fn prepare(request: Request) -> Printout {
       }
   }
 
-  // There's one sheet at each level.
-  claim before printout.draw(_, seats, _) {
-    seats.size == Level.all.size and every at, seat in seats { seat.level == Level.all[at] }
-  }
-
   var search = Maker.new(request.rows, request.seed)
   tops = choose_tops(edit search, request)
-  seats = Level.all.map(level => Seat { owner: :anyone, level })
-  found = tops.map(top => search.for_lesson(top))
-  plan = Plan { levels: Level.all.list(), tops, given: List.filled(tops.size, List<Pyramid>()) }
-  assignments = seating.hand_out(seats, repeats.replace_all(edit search, plan, found))
-  pages = printout.draw(Request { ..request, tops }, seats, assignments)
+  pages = printout.draw(Request { ..request, tops }, seats(), assign(edit search, tops))
   Printout { tops, files: files_for(pages) }
+}
+
+fn seats() -> List<Seat> {
+  claim result.map(seat => seat.level) == Level.all
+
+  Level.all.map(level => Seat { owner: :anyone, level })
+}
+
+fn assign(edit search: Maker, tops: [Top]) -> List<Assignment> {
+  claim fails == any top in tops { top < smallest_top(old search.rows) }
+  claim if succeeds {
+    suits(result, seats(), old search.rows, tops) and cannot_copy(result)
+  }
+
+  found = tops.map(top => search.for_lesson(top))
+  prove every at, puzzles in found {
+    is_question_for(puzzles, search.rows, tops[at], Level.all, [])
+  }
+
+  plan = Plan { levels: Level.all.list(), tops, given: List.filled(tops.size, List<Pyramid>()) }
+  seating.hand_out(seats(), repeats.replace_all(edit search, plan, found))
 }
 
 fn files_for(take pages: List<DrawnPage>) -> List<File> {

@@ -1,4 +1,3 @@
-import ./maker { Top }
 import ./page { Paper }
 import ./printout { pairs_in }
 import ./pyramid { Rows, max_rows, min_rows }
