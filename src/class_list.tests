@@ -1,5 +1,5 @@
-fn numbered_pupils(count: Size) -> Text {
-  List.filled_by(count, at => "Pupil {at + 1}, adding\n").join("")
+pub fn numbered_pupils(count: Size, level: Str = "adding") -> Text {
+  List.filled_by(count, at => "Pupil {at + 1}, {level}\n").join("")
 }
 
 test "a spreadsheet's export is read in order" {
