@@ -25,13 +25,14 @@ fn class_of(size: Size, tops: List<Top>, seed: Int) -> List<File> {
 const old_class = class_of(2, [100], seed: 1)
 const new_class = class_of(1, [100], seed: 2)
 
-// Every other pairing than two lessons. The old run has seed 1, and the new one seed 2.
-fn old_and_new(pairing: Int) -> ([File], [File]) {
-  match pairing {
-    0 => (old_class, short_lesson)
-    1 => (long_lesson, new_class)
-    else => (old_class, new_class)
-  }
+type Pairing = two_lessons | class_then_lesson | lesson_then_class | two_classes
+
+// The old run has seed 1, and the new one seed 2.
+table old_and_new(pairing: Pairing) -> ([File], [File]) {
+  :two_lessons       => (long_lesson, short_lesson)
+  :class_then_lesson => (old_class, short_lesson)
+  :lesson_then_class => (long_lesson, new_class)
+  :two_classes       => (old_class, new_class)
 }
 
 fn count_pages_of(seed: Int) -> Int {
@@ -41,132 +42,10 @@ fn count_pages_of(seed: Int) -> Int {
   )
 }
 
-test "a file that can't be read stays, and the run goes on" {
-  _ = replace_pages("sheets", long_lesson)
-  Fs.denied = ["sheets/adding-2.svg"]
-  file_details.chmod("sheets/adding-key-2.svg", 0)
-  expect replace_pages("sheets", short_lesson) == 4
-  expect count_pages_of(seed: 1) == 2 and count_pages_of(seed: 2) == 6
-}
-
-test "so does a link to a page, a folder, a photo or a huge file with a page's name" {
-  _ = replace_pages("sheets/old", long_lesson)
-  file_details.make_symlink("old/adding-2.svg", "sheets/adding-2.svg")
-  file_details.make_symlink("nowhere", "sheets/adding-3.svg")
-  io.make_folders("sheets/adding-4.svg")
-  io.save("sheets/adding-5.svg", [0xff, 0xd8, 0xff])
-  io.save("sheets/adding-6.svg", " ".repeat(max_page_bytes + 1))
-  expect replace_pages("sheets", short_lesson) == 0
-  for number in 2..=6 {
-    expect io.stat_no_follow("sheets/adding-{number}.svg") is not none
-  }
-
-  expect count_pages_of(seed: 1) == 12
-}
-
-test "if an old page can't be removed, nothing is saved" {
-  _ = replace_pages("sheets", long_lesson)
-  Fs.failing_changes = [each(0..12)]
-  expect replace_pages("sheets", short_lesson) fails io.Error { .. }
-  expect count_pages_of(seed: 1) > 0 and count_pages_of(seed: 2) == 0
-}
-
-test "one call that fails, even a read, never leaves pages of two runs" {
-  _ = replace_pages("sheets", long_lesson)
-  calls = each(0..=200)
-  Fs.failing_calls = [calls]
-  _ = replace_pages("sheets", short_lesson) catch _ {}
-  expect count_pages_of(seed: 1) == 0 or count_pages_of(seed: 2) == 0
-  if calls == 200 { expect not Fs.failing_calls.is_empty() }  // So every call has had its turn.
-}
-
-test "nor does a power cut, whatever it loses" {
-  _ = replace_pages("sheets", long_lesson)
-  Disk.power_loss_after = each(0..30)
-  _ = replace_pages("sheets", short_lesson) catch _ {}
-  Disk.restart(each(0..10))
-  expect count_pages_of(seed: 1) == 0 or count_pages_of(seed: 2) == 0
-}
-
-test "it works on a disk that can't sync a folder" {
-  Fs.can_sync_folders = false
-  _ = replace_pages("sheets", long_lesson)
-  expect replace_pages("sheets", short_lesson) == 6
-}
-
-test "either kind of run clears out the other, and a class file counts as one page" {
-  _ = replace_pages("sheets", long_lesson)
-  expect replace_pages("sheets", old_class) == 12
-  expect replace_pages("sheets", new_class) == 0
-  expect io.list_names("sheets") == ["class-key.html", "class.html"]
-  expect count_pages_of(seed: 1) == 0
-  expect replace_pages("sheets", long_lesson) == 2
-  expect count_pages_of(seed: 2) == 0
-}
-
-test "that goes for a class file that's larger than any page" {
-  large = class_of(40, List.filled(20, 1000), seed: 1)
-  expect large[0].contents.size > max_page_bytes
-  _ = replace_pages("sheets", large)
-  expect replace_pages("sheets", short_lesson) == 2
-  expect count_pages_of(seed: 1) == 0
-}
-
-test "a teacher's own class.html stays, until its name is needed" {
-  own = each("", "<!doctype html>\n<h1>7B</h1>\n".repeat(9), old_class[1].contents)
-  io.make_folders("sheets")
-  io.save("sheets/class.html", own)
-  expect replace_pages("sheets", short_lesson) == 0
-  expect io.read_text("sheets/class.html") == own
-  expect replace_pages("sheets", new_class) == 6
-  expect io.read_text("sheets/class.html") == new_class[0].contents
-}
-
-test "so does a link to a class file, or one that can't be read" {
-  _ = replace_pages("sheets", old_class)
-  io.rename("sheets/class.html", "sheets/kept.html")
-  file_details.make_symlink("kept.html", "sheets/class.html")
-  file_details.chmod("sheets/class-key.html", 0)
-  expect replace_pages("sheets", short_lesson) == 0
-  expect io.list_names("sheets").count(name => name.ends_with(".html")) == 3
-}
-
-test "one call that fails never leaves a class set beside another run" {
-  (before, after) = old_and_new(each(0..3))
-  _ = replace_pages("sheets", before)
-  calls = each(0..=150)
-  Fs.failing_calls = [calls]
-  _ = replace_pages("sheets", after) catch _ {}
-  expect count_pages_of(seed: 1) == 0 or count_pages_of(seed: 2) == 0
-  if calls == 150 { expect not Fs.failing_calls.is_empty() }  // So every call has had its turn.
-}
-
-test "nor does a power cut" {
-  (before, after) = old_and_new(each(0..3))
-  _ = replace_pages("sheets", before)
-  Disk.power_loss_after = each(0..30)
-  _ = replace_pages("sheets", after) catch _ {}
-  Disk.restart(each(0..10))
-  expect count_pages_of(seed: 1) == 0 or count_pages_of(seed: 2) == 0
-}
-
-test "a run that can't replace a teacher's own sheets leaves their own key too" {
-  _ = replace_pages("sheets", old_class)
-  for name in ["class.html", "class-key.html"] {
-    io.append_lines("sheets/{name}", "<p>My notes</p>\n")
-    file_details.chmod("sheets/{name}", 0o444)
-  }
-
-  before = copy Fs.files
-  expect replace_pages("sheets", new_class) fails io.Error { path: "sheets/class.html", .. }
-  expect Fs.files.has("sheets/class-key.html")
-  expect Fs.files == before
-}
-
 // Puts a teacher's own files under the names of a sheet and its key, and then runs in some way that
 // may stop partway.
 fn check_own_files(run: fn([File])) {
-  (before, after) = old_and_new(each(0..2))
+  (before, after) = old_and_new(each(:class_then_lesson, :lesson_then_class))
   _ = replace_pages("sheets", before)
   wanted = [after[0], after[1]]
   for file in wanted { io.save("sheets/{file.name}", "My notes") }
@@ -175,37 +54,6 @@ fn check_own_files(run: fn([File])) {
     held = Fs.files.get("sheets/{file.name}")?.utf8_lossy()
     expect held == "My notes" or held == file.contents
   }
-}
-
-test "a teacher's own file goes only when its new page arrives, whichever call fails" {
-  calls = each(0..=200)
-  check_own_files(files => {
-    Fs.failing_calls = [calls]
-    _ = replace_pages("sheets", files) catch _ {}
-    if calls == 200 { expect not Fs.failing_calls.is_empty() }  // So every call has had its turn.
-  })
-}
-
-test "or if the disk is full" {
-  check_own_files(files => {
-    Fs.fullness = each(:filling, :full)
-    expect replace_pages("sheets", files) fails io.Error { reason: :full, .. }
-  })
-}
-
-test "or whenever the power is cut" {
-  check_own_files(files => {
-    Disk.power_loss_after = each(0..30)
-    _ = replace_pages("sheets", files) catch _ {}
-    Disk.restart(each(0..10))
-  })
-}
-
-test "an unreadable sheet whose name is needed leaves the old lesson whole" {
-  _ = replace_pages("sheets", lesson_of(1, seed: 1))
-  file_details.chmod("sheets/backward.svg", 0)
-  expect replace_pages("sheets", short_lesson) fails io.Error { path: "sheets/backward.svg", .. }
-  expect count_pages_of(seed: 1) == 6 and count_pages_of(seed: 2) == 0
 }
 
 // What may hold a name, and whether it blocks a run that needs that name.
@@ -248,8 +96,80 @@ fn Holder.take_over(self, name: Str) {
   }
 }
 
+// Clearing out old pages
+
+test "either kind of run clears out the other, and a class file counts as one page" {
+  _ = replace_pages("sheets", long_lesson)
+  expect replace_pages("sheets", old_class) == 12
+  expect replace_pages("sheets", new_class) == 0
+  expect io.list_names("sheets") == ["class-key.html", "class.html"]
+  expect count_pages_of(seed: 1) == 0
+  expect replace_pages("sheets", long_lesson) == 2
+  expect count_pages_of(seed: 2) == 0
+}
+
+test "a class file that's larger than any page is cleared out" {
+  large = class_of(40, List.filled(20, 1000), seed: 1)
+  expect large[0].contents.size > max_page_bytes
+  _ = replace_pages("sheets", large)
+  expect replace_pages("sheets", short_lesson) == 2
+  expect count_pages_of(seed: 1) == 0
+}
+
+test "pages are replaced on a disk that can't sync a folder" {
+  Fs.can_sync_folders = false
+  _ = replace_pages("sheets", long_lesson)
+  expect replace_pages("sheets", short_lesson) == 6
+}
+
+// What isn't an old page
+
+test "a file that can't be read stays, and the run goes on" {
+  _ = replace_pages("sheets", long_lesson)
+  Fs.denied = ["sheets/adding-2.svg"]
+  file_details.chmod("sheets/adding-key-2.svg", 0)
+  expect replace_pages("sheets", short_lesson) == 4
+  expect count_pages_of(seed: 1) == 2 and count_pages_of(seed: 2) == 6
+}
+
+test "a link to a page, a folder, a photo or a huge file with a page's name stays" {
+  _ = replace_pages("sheets/old", long_lesson)
+  file_details.make_symlink("old/adding-2.svg", "sheets/adding-2.svg")
+  file_details.make_symlink("nowhere", "sheets/adding-3.svg")
+  io.make_folders("sheets/adding-4.svg")
+  io.save("sheets/adding-5.svg", [0xff, 0xd8, 0xff])
+  io.save("sheets/adding-6.svg", " ".repeat(max_page_bytes + 1))
+  expect replace_pages("sheets", short_lesson) == 0
+  for number in 2..=6 {
+    expect io.stat_no_follow("sheets/adding-{number}.svg") is not none
+  }
+
+  expect count_pages_of(seed: 1) == 12
+}
+
+test "a teacher's own class.html stays, until its name is needed" {
+  own = each("", "<!doctype html>\n<h1>7B</h1>\n".repeat(9), old_class[1].contents)
+  io.make_folders("sheets")
+  io.save("sheets/class.html", own)
+  expect replace_pages("sheets", short_lesson) == 0
+  expect io.read_text("sheets/class.html") == own
+  expect replace_pages("sheets", new_class) == 6
+  expect io.read_text("sheets/class.html") == new_class[0].contents
+}
+
+test "a link to a class file stays, and so does a class file that can't be read" {
+  _ = replace_pages("sheets", old_class)
+  io.rename("sheets/class.html", "sheets/kept.html")
+  file_details.make_symlink("kept.html", "sheets/class.html")
+  file_details.chmod("sheets/class-key.html", 0)
+  expect replace_pages("sheets", short_lesson) == 0
+  expect io.list_names("sheets").count(name => name.ends_with(".html")) == 3
+}
+
+// Blocked names
+
 test "whatever holds a needed name, a run saves everything, or names it and changes nothing" {
-  (before, after) = each((long_lesson, short_lesson), (old_class, new_class))
+  (before, after) = old_and_new(each(:two_lessons, :two_classes))
   name = after[each(0..after.size)].name
   holder = each(Holder.all)
   _ = replace_pages("sheets", before)
@@ -262,4 +182,76 @@ test "whatever holds a needed name, a run saves everything, or names it and chan
     _ = replace_pages("sheets", after)
     for file in after { expect io.read_text("sheets/{file.name}") == file.contents }
   }
+}
+
+test "a run that can't replace a teacher's own sheets leaves their own key too" {
+  _ = replace_pages("sheets", old_class)
+  for name in ["class.html", "class-key.html"] {
+    io.append_lines("sheets/{name}", "<p>My notes</p>\n")
+    file_details.chmod("sheets/{name}", 0o444)
+  }
+
+  before = copy Fs.files
+  expect replace_pages("sheets", new_class) fails io.Error { path: "sheets/class.html", .. }
+  expect Fs.files.has("sheets/class-key.html")
+  expect Fs.files == before
+}
+
+test "an unreadable sheet whose name is needed leaves the old lesson whole" {
+  _ = replace_pages("sheets", lesson_of(1, seed: 1))
+  file_details.chmod("sheets/backward.svg", 0)
+  expect replace_pages("sheets", short_lesson) fails io.Error { path: "sheets/backward.svg", .. }
+  expect count_pages_of(seed: 1) == 6 and count_pages_of(seed: 2) == 0
+}
+
+// Saves that stop partway
+
+test "if an old page can't be removed, nothing is saved" {
+  _ = replace_pages("sheets", long_lesson)
+  Fs.failing_changes = [each(0..12)]
+  expect replace_pages("sheets", short_lesson) fails io.Error { .. }
+  expect count_pages_of(seed: 1) > 0 and count_pages_of(seed: 2) == 0
+}
+
+test "one call that fails, even a read, never leaves pages of two runs" {
+  (before, after) = old_and_new(each(Pairing.all))
+  _ = replace_pages("sheets", before)
+  calls = each(0..=200)
+  Fs.failing_calls = [calls]
+  _ = replace_pages("sheets", after) catch _ {}
+  expect count_pages_of(seed: 1) == 0 or count_pages_of(seed: 2) == 0
+  if calls == 200 { expect not Fs.failing_calls.is_empty() }  // So every call has had its turn.
+}
+
+test "a power cut never leaves pages of two runs, whatever it loses" {
+  (before, after) = old_and_new(each(Pairing.all))
+  _ = replace_pages("sheets", before)
+  Disk.power_loss_after = each(0..30)
+  _ = replace_pages("sheets", after) catch _ {}
+  Disk.restart(each(0..10))
+  expect count_pages_of(seed: 1) == 0 or count_pages_of(seed: 2) == 0
+}
+
+test "a teacher's own file goes only when its new page arrives, whichever call fails" {
+  calls = each(0..=200)
+  check_own_files(files => {
+    Fs.failing_calls = [calls]
+    _ = replace_pages("sheets", files) catch _ {}
+    if calls == 200 { expect not Fs.failing_calls.is_empty() }  // So every call has had its turn.
+  })
+}
+
+test "a teacher's own file goes only when its new page arrives, even on a full disk" {
+  check_own_files(files => {
+    Fs.fullness = each(:filling, :full)
+    expect replace_pages("sheets", files) fails io.Error { reason: :full, .. }
+  })
+}
+
+test "a teacher's own file goes only when its new page arrives, whenever the power is cut" {
+  check_own_files(files => {
+    Disk.power_loss_after = each(0..30)
+    _ = replace_pages("sheets", files) catch _ {}
+    Disk.restart(each(0..10))
+  })
 }
