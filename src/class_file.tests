@@ -23,6 +23,10 @@ fn check_known(made: Printout) {
   expect not is_class_file(sheet.name, key.contents) and not is_class_file(key.name, sheet.contents)
 }
 
+// Never make these again: they stand for what's already in teachers' folders.
+const earlier_sheets: [u8] = embed "earlier_pages/class.html"
+const earlier_keys: [u8] = embed "earlier_pages/class-key.html"
+
 test "each class file is known under its own name, and not under the other's" (
   pupil: Text,
   level: Level,
@@ -32,15 +36,24 @@ test "each class file is known under its own name, and not under the other's" (
   check_known(set_for("A{pupil}", level, paper, seed))
 }
 
-test "so is each file of a set with spares" {
+test "the files of a set with spares are known" {
   request = Request { tops: [1000, 2000, 3000], rows: 4, paper: :a4, seed: 1 }
   pupils = [Pupil { name: "Ada", level: :adding }]
   check_known(class_set.prepare(request, pupils, has_spares: true))
 }
 
-test "a name that looks like markup doesn't hide it" {
+test "a set with a name that looks like markup is known" {
   pupil = each("<body>", "</svg>", `"><circle r="9"/>`, "a > b", `5" & 6'`, "Seed 1 · page 2")
   check_known(set_for(pupil, :backward, :a4, seed: -1))
+}
+
+test "a set with a right-to-left name is known" {
+  check_known(set_for("נועה כ.", :adding, :a4, seed: 1))
+}
+
+test "the files of the first release that made class sets are known" {
+  expect is_class_file("class.html", earlier_sheets)
+  expect is_class_file("class-key.html", earlier_keys)
 }
 
 test "a renamed class file isn't known" {
@@ -48,7 +61,7 @@ test "a renamed class file isn't known" {
   expect not is_class_file(file_name, sample.sheet.contents)
 }
 
-test "nor is one that a teacher has added to, or saved from a browser" {
+test "a class file that a teacher has added to, or saved from a browser, isn't known" {
   (before, after) = each(
     ("<body>\n", "<body>\n<h1>7B</h1>\n"),
     ("<body>\n", "<body>\nGood luck\n"),
@@ -63,7 +76,10 @@ test "nor is one that a teacher has added to, or saved from a browser" {
   expect not is_class_file("class.html", sample.sheet.contents.replace(before, after))
 }
 
-test "nor is an empty file, a part of one, or any other text" (other: Text, at: Size) {
+test "an empty file, a part of a class file, or any other text isn't a class file" (
+  other: Text,
+  at: Size,
+) {
   html = sample.sheet.contents.bytes
   expect not is_class_file("class.html", other)
   expect not is_class_file("class.html", html[..at % html.size])
@@ -72,17 +88,4 @@ test "nor is an empty file, a part of one, or any other text" (other: Text, at: 
 test "a pupil's key that a teacher has cut out isn't taken for a lesson's page" {
   file = PageFile { level: :adding, kind: :key, number: 1 }
   expect not file.is_drawn_in(pages_in(sample.key.contents)[0])
-}
-
-// Never make these again: they stand for what's already in teachers' folders.
-const earlier_sheets: [u8] = embed "earlier_pages/class.html"
-const earlier_keys: [u8] = embed "earlier_pages/class-key.html"
-
-test "the files of the first release that made class sets are known" {
-  expect is_class_file("class.html", earlier_sheets)
-  expect is_class_file("class-key.html", earlier_keys)
-}
-
-test "a set with a right-to-left name is known" {
-  check_known(set_for("נועה כ.", :adding, :a4, seed: 1))
 }

@@ -2,6 +2,22 @@ pub fn numbered_pupils(count: Size, level: Str = "adding") -> Text {
   List.filled_by(count, at => "Pupil {at + 1}, {level}\n").join("")
 }
 
+fn exported(cell: Str) -> Text { "\"{cell.replace(`"`, `""`)}\"" }
+
+table Piece | text: Str {
+  word      | "Ada"
+  long_word | "Maximiliana Wolkowiak-Featherstonehaug"
+  quote     | `"`
+  space     | " "
+  comma     | ","
+}
+
+fn outcome(list: Str) -> Text {
+  { "{parse(list)}" } catch problem { "{problem}" }
+}
+
+// Lines
+
 test "a spreadsheet's export is read in order" {
   export = "\u{feff}Name,Level\r\n\"Okafor, Ada\",Backward\r\n\r\n  李明 , \"ADDING\" \r\n,\r\n"
     + "Tom & <Jo>,unknown"
@@ -12,29 +28,15 @@ test "a spreadsheet's export is read in order" {
   ]
 }
 
-test "only the spaces and quotes around a name are dropped" {
-  (line, name) = each(
-    ("\u{feff}Ada,adding", "Ada"),
-    (` " Ada  Okafor " , adding`, "Ada  Okafor"),
-    ("\u{3000}李明\u{a0},\tadding", "李明"),
-    (`"Ada Okafor, adding"`, "Ada Okafor"),
-    (`Robert "Bob", adding`, `Robert "Bob"`),
-    (`"Bob" Smith, adding`, `"Bob" Smith`),
-    (`"Robert ""Bob""",adding`, `Robert "Bob"`),
-    ("O'Neil, unknown, adding", "O'Neil, unknown"),
-    ("علی\u{200c}رضا, adding", "علی\u{200c}رضا"),
-  )
-  expect parse(line) == [Pupil { name, level: :adding }]
+test "only the first line that isn't blank can be a heading" {
+  expect parse("\n\n,\"LEVEL\"\nLevel, adding").size == 1
+  expect parse("Name, level\nName, level\nAda, adding") fails :bad_line(2, :no_level)
 }
 
-test "a name has up to 40 characters, however many bytes they take" {
-  letter = each("a", "é", "李", "𠮷")
-  expect parse("\"{letter.repeat(40)}\", adding")[0].name == letter.repeat(40)
-  expect parse("{letter.repeat(41)}, adding") fails :bad_line(1, :long_name)
-}
-
-test "names that are nearly alike are different pupils" {
-  expect parse("Ada, adding\nada, adding\nAda O, adding\nAda  O, adding").size == 4
+test "a class has from 1 to 40 pupils" {
+  expect parse(each("", "\u{feff}", " \r\n\n", "Name, Level\n")) fails :no_pupils
+  expect parse("Name, Level\n{numbered_pupils(40)}\n").size == 40
+  expect parse("Name, Level\n{numbered_pupils(41)}") fails :bad_line(42, :too_many)
 }
 
 test "the first bad line is reported, counting every line" {
@@ -58,19 +60,41 @@ test "the first bad line is reported, counting every line" {
   expect parse(list) fails :bad_line(number, found) and number == 5 and found == fault
 }
 
-test "so is one that isn't UTF-8" {
+test "a line that isn't UTF-8 is reported by its number" {
   expect parse(concat(["Ada, adding\nZo", [0xeb], ", adding"])) fails :bad_line(2, :not_utf8)
 }
 
-test "only the first line that isn't blank can be a heading" {
-  expect parse("\n\n,\"LEVEL\"\nLevel, adding").size == 1
-  expect parse("Name, level\nName, level\nAda, adding") fails :bad_line(2, :no_level)
+test "any bytes at all are read or refused" (list: List<u8>) {
+  _ = parse(list) catch _ {}
 }
 
-test "a class has from 1 to 40 pupils" {
-  expect parse(each("", "\u{feff}", " \r\n\n", "Name, Level\n")) fails :no_pupils
-  expect parse("Name, Level\n{numbered_pupils(40)}\n").size == 40
-  expect parse("Name, Level\n{numbered_pupils(41)}") fails :bad_line(42, :too_many)
+// Names
+
+test "a name has up to 40 characters, however many bytes they take" {
+  letter = each("a", "é", "李", "𠮷")
+  expect parse("\"{letter.repeat(40)}\", adding")[0].name == letter.repeat(40)
+  expect parse("{letter.repeat(41)}, adding") fails :bad_line(1, :long_name)
+}
+
+test "names that are nearly alike are different pupils" {
+  expect parse("Ada, adding\nada, adding\nAda O, adding\nAda  O, adding").size == 4
+}
+
+// Quotes
+
+test "only the spaces and quotes around a name are dropped" {
+  (line, name) = each(
+    ("\u{feff}Ada,adding", "Ada"),
+    (` " Ada  Okafor " , adding`, "Ada  Okafor"),
+    ("\u{3000}李明\u{a0},\tadding", "李明"),
+    (`"Ada Okafor, adding"`, "Ada Okafor"),
+    (`Robert "Bob", adding`, `Robert "Bob"`),
+    (`"Bob" Smith, adding`, `"Bob" Smith`),
+    (`"Robert ""Bob""",adding`, `Robert "Bob"`),
+    ("O'Neil, unknown, adding", "O'Neil, unknown"),
+    ("علی\u{200c}رضا, adding", "علی\u{200c}رضا"),
+  )
+  expect parse(line) == [Pupil { name, level: :adding }]
 }
 
 test "any name that a spreadsheet quotes comes back as written" (middle: Text, level: Level) {
@@ -79,31 +103,13 @@ test "any name that a spreadsheet quotes comes back as written" (middle: Text, l
   expect parse("\"{name.replace(`"`, `""`)}\",{level.name}\r\n") == [Pupil { name, level }]
 }
 
-test "any bytes at all are read or refused" (list: List<u8>) {
-  _ = parse(list) catch _ {}
-}
-
 test "a name with quotes in its middle survives a one-column export" {
   expect parse(`"Robert ""Bob"" Smith, adding"`)
     == [Pupil { name: `Robert "Bob" Smith`, level: :adding }]
 }
 
-test "so does a typed name that begins and ends with different quoted words" {
+test "a typed name that begins and ends with different quoted words keeps its quotes" {
   expect parse(`"Bob" Smith "Jr", adding`) == [Pupil { name: `"Bob" Smith "Jr"`, level: :adding }]
-}
-
-fn exported(cell: Str) -> Text { "\"{cell.replace(`"`, `""`)}\"" }
-
-table Piece | text: Str {
-  word      | "Ada"
-  long_word | "Maximiliana Wolkowiak-Featherstonehaug"
-  quote     | `"`
-  space     | " "
-  comma     | ","
-}
-
-fn outcome(list: Str) -> Text {
-  { "{parse(list)}" } catch problem { "{problem}" }
 }
 
 test "a line that's one quoted cell is read, skipped or refused just as its contents are" (

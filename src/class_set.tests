@@ -71,6 +71,25 @@ fn mark(request: Request, listed: [Pupil], pages_each: Int, has_spares: Bool = f
 
 type Levels = List<Level> where 1 <= it.size <= 3
 
+fn sheets_for(paper: Paper, seed: Int) -> Text {
+  request = Request { tops: [500, 600], rows: 4, paper, seed }
+  prepare(request, class_of(Level.all)).files[0].contents
+}
+
+// Each file is as it was, up to the end of the last pupil's pages.
+fn check_pupils_unchanged(request: Request, pupils: [Pupil]) {
+  plain = prepare(request, pupils)
+  spared = prepare(request, pupils, has_spares: true)
+  expect spared.tops == plain.tops
+  for at, before in plain.files {
+    expect spared.files[at].contents.starts_with(before.contents.trim_suffix("</body>\n"))
+  }
+}
+
+type FewTops = List<Top> where it.size <= 3
+
+// Pupils' pages
+
 test "each pupil has their own fair puzzle, at their level, and the key for it" (
   rows: Rows,
   top: Top,
@@ -86,35 +105,6 @@ test "a pupil's pages come together, and are counted from 1" {
   tops: List<Top> = List.filled_by(7, at => roomy_top(rows) + at / 2)
   pupils = class_of([:unknown, :adding, :backward, :adding])
   mark(Request { tops, rows, paper: :a4, seed: 1 }, pupils, [2, 2, 4, 4, 7, 7][rows - min_rows])
-}
-
-test "a full class has room on the tightest top, however often it's asked for" {
-  levels = List.filled_by(40, at => Level.all[at % 3])
-  mark(Request { tops: [16, 16, 17], rows: 3, paper: :letter, seed: 5 }, class_of(levels), 1)
-}
-
-test "a top below the roomy top is refused, even for one pupil" {
-  rows: Rows = each(min_rows..=max_rows)
-  roomy: Top = [16, 32, 64, 128, 256, 512][rows - min_rows]
-  request = Request { tops: [roomy, roomy - 1], rows, paper: :a4, seed: 1 }
-  expect prepare(request, class_of([:adding])) fails TopTooSmall { top, .. } and top == roomy - 1
-}
-
-test "tops are picked as for a lesson, and typing them in makes the same set" (
-  rows: Rows,
-  paper: Paper,
-  seed: Int,
-) {
-  request = Request { tops: [], rows, paper, seed }
-  pupils = class_of([:backward, :adding])
-  picked = prepare(request, pupils)
-  expect picked.tops == lesson.prepare(request).tops
-  expect prepare(Request { ..request, tops: picked.tops }, pupils) == picked
-}
-
-fn sheets_for(paper: Paper, seed: Int) -> Text {
-  request = Request { tops: [500, 600], rows: 4, paper, seed }
-  prepare(request, class_of(Level.all)).files[0].contents
 }
 
 test "the paper changes the pages' size, and not their puzzles" {
@@ -140,6 +130,34 @@ test "apart from their words and their shading, the sheets are the same whatever
   expect outlines[0] == outlines[1]
 }
 
+// Tops
+
+test "a full class has room on the tightest top, however often it's asked for" {
+  levels = List.filled_by(40, at => Level.all[at % 3])
+  mark(Request { tops: [16, 16, 17], rows: 3, paper: :letter, seed: 5 }, class_of(levels), 1)
+}
+
+test "a top below the roomy top is refused, even for one pupil" {
+  rows: Rows = each(min_rows..=max_rows)
+  roomy: Top = [16, 32, 64, 128, 256, 512][rows - min_rows]
+  request = Request { tops: [roomy, roomy - 1], rows, paper: :a4, seed: 1 }
+  expect prepare(request, class_of([:adding])) fails TopTooSmall { top, .. } and top == roomy - 1
+}
+
+test "tops are picked as for a lesson, and typing them in makes the same set" (
+  rows: Rows,
+  paper: Paper,
+  seed: Int,
+) {
+  request = Request { tops: [], rows, paper, seed }
+  pupils = class_of([:backward, :adding])
+  picked = prepare(request, pupils)
+  expect picked.tops == lesson.prepare(request).tops
+  expect prepare(Request { ..request, tops: picked.tops }, pupils) == picked
+}
+
+// Spares
+
 test "there's a fair spare at each level, with pyramids of its own and the key for them" (
   rows: Rows,
   top: Top,
@@ -163,18 +181,6 @@ test "a full class leaves room for the spares on the tightest top" {
   mark(request, class_of(levels), 1, has_spares: true)
 }
 
-// Each file is as it was, up to the end of the last pupil's pages.
-fn check_pupils_unchanged(request: Request, pupils: [Pupil]) {
-  plain = prepare(request, pupils)
-  spared = prepare(request, pupils, has_spares: true)
-  expect spared.tops == plain.tops
-  for at, before in plain.files {
-    expect spared.files[at].contents.starts_with(before.contents.trim_suffix("</body>\n"))
-  }
-}
-
-type FewTops = List<Top> where it.size <= 3
-
 test "asking for spares changes no pupil's pages" (
   rows: Rows,
   tops: FewTops,
@@ -186,7 +192,7 @@ test "asking for spares changes no pupil's pages" (
   check_pupils_unchanged(Request { tops: roomy, rows, paper, seed }, class_of(levels))
 }
 
-test "nor does it in a full class, where pyramids are scarce" {
+test "asking for spares changes no pupil's pages in a full class, where pyramids are scarce" {
   request = Request { tops: List.filled(7, 16), rows: 3, paper: :a4, seed: 5 }
   check_pupils_unchanged(request, class_of(List.filled(40, each(Level.all))))
 }
@@ -206,6 +212,8 @@ test "the spares skip a number that's a pupil's name" {
   }
 }
 
+// Repeats
+
 test "in a crowded class, no pupil or spare has a pyramid twice while another is free" {
   mix = List.filled_by(40, at => Level.all[at % 3])
   levels = each(mix, List.filled(40, Level.unknown), List.filled(25, Level.adding))
@@ -213,7 +221,7 @@ test "in a crowded class, no pupil or spare has a pyramid twice while another is
   mark(request, class_of(levels), 2, has_spares: true)
 }
 
-test "nor on four rows, once a class has used most of a top's pyramids" {
+test "a class that uses most of a four-row top's pyramids has no repeat while another is free" {
   request = Request { tops: List.filled(16, 32), rows: 4, paper: :a4, seed: 1 }
   mark(request, class_of(List.filled_by(40, at => Level.all[at % 3])), 4, has_spares: true)
 }

@@ -25,20 +25,26 @@ fn mark_pages(made: Printout, request: Request) {
 
 fn mark(request: Request) { mark_pages(prepare(request), request) }
 
-test "the printed sheets and keys keep every rule" (rows: Rows, top: Top, paper: Paper, seed: Int) {
-  mark(Request { tops: [max(top, roomy_top(rows))], rows, paper, seed })
-}
-
-test "so do those that run to several pages" {
-  rows: Rows = each(min_rows..=max_rows)
-  tops: List<Top> = List.filled_by(7, at => roomy_top(rows) + at / 2)
-  mark(Request { tops, rows, paper: :a4, seed: 1 })
-}
-
 table label_and_advice(level: Level) -> (Str, Str) {
   :adding   => ("Adding only", "Start at the bottom, and add your way up to the top.")
   :backward => ("Working backward", "If you know a brick and one beneath it, subtract to find the other.")
   :unknown  => ("Using an unknown", "Add and subtract until you get stuck. Then use the brick marked x, and add up to an equation.")
+}
+
+// How far each top is above the smallest.
+type Margin = Int where 0 <= it <= 2
+type Margins = List<Margin> where 1 <= it.size <= 8
+
+// Pages
+
+test "the printed sheets and keys keep every rule" (rows: Rows, top: Top, paper: Paper, seed: Int) {
+  mark(Request { tops: [max(top, roomy_top(rows))], rows, paper, seed })
+}
+
+test "sheets and keys that run to several pages keep every rule" {
+  rows: Rows = each(min_rows..=max_rows)
+  tops: List<Top> = List.filled_by(7, at => roomy_top(rows) + at / 2)
+  mark(Request { tops, rows, paper: :a4, seed: 1 })
 }
 
 test "each page has its own level's label and advice, and says nothing else" {
@@ -63,7 +69,9 @@ test "each page has its own level's label and advice, and says nothing else" {
   }
 }
 
-test "with no tops, it fills one page with rising tops, up to three times the table's" (
+// Tops
+
+test "with no tops, a lesson fills one page with rising tops, up to three times the roomy top" (
   rows: Rows,
   paper: Paper,
   seed: Int,
@@ -90,9 +98,7 @@ test "the tops that a lesson shows make it again, whoever chose them" (
   expect prepare(Request { ..request, tops: first.tops }) == first
 }
 
-// How far each top is above the smallest.
-type Margin = Int where 0 <= it <= 2
-type Margins = List<Margin> where 1 <= it.size <= 8
+// Repeats
 
 test "where pyramids are scarce, a sheet repeats one only if no other is free" (
   is_tall: Bool,
@@ -104,11 +110,13 @@ test "where pyramids are scarce, a sheet repeats one only if no other is free" (
   mark(Request { tops, rows, paper: :a4, seed })
 }
 
-test "that holds for a sheet with more questions than its top has pyramids" {
+test "a sheet with more questions than pyramids repeats one only if no other is free" {
   (rows, top, count): (Rows, Top, Size) = each((3, 6, 6), (3, 10, 18), (4, 11, 8), (4, 14, 20))
   mark(Request { tops: List.filled(count, top), rows, paper: :a4, seed: each(1..=3) })
 }
 
-test "on five rows, the bounded search finds all 12 pyramids under 26 that can need an unknown" {
+// Twelve pyramids under 26 can need an unknown. The search is bounded, so finding them all depends
+// on the seed: twelve tops of 26 get only 11 with seed 102.
+test "on five rows with seed 1, a sheet repeats a pyramid only after using every free one" {
   mark(Request { tops: List.filled(13, 26), rows: 5, paper: :a4, seed: 1 })
 }

@@ -32,7 +32,7 @@ test "a page from an earlier release is known" {
   expect is_page("unknown-2.svg", earlier_sheet) and is_page("unknown-key-2.svg", earlier_key)
 }
 
-test "a renamed page isn't, however close the name" {
+test "a renamed page isn't known, however close the name" {
   name = each(
     "unknown.svg",
     "unknown-02.svg",
@@ -52,7 +52,7 @@ test "a renamed page isn't, however close the name" {
   expect not is_page(name, earlier_sheet)
 }
 
-test "nor is one that a teacher has drawn on, or saved from a drawing program" {
+test "a page that a teacher has drawn on, or saved from a drawing program, isn't known" {
   (before, after) = each(
     ("</svg>", `<text x="10" y="20">Well done</text></svg>`),
     ("</g>", `<circle cx="90" cy="90" r="40"/></g>`),
@@ -63,7 +63,7 @@ test "nor is one that a teacher has drawn on, or saved from a drawing program" {
   expect not is_page("unknown-2.svg", earlier_sheet.replace(before, after))
 }
 
-test "nor is an empty file, a part of a page, or any other text" (other: Text) {
+test "an empty file, a part of a page, or any other text isn't a page" (other: Text) {
   expect not is_page("unknown-2.svg", other)
   expect not is_page("unknown-2.svg", earlier_sheet[..other.size % earlier_sheet.size])
 }
