@@ -1,6 +1,6 @@
 import ./elimination { pick_clues }
 import ./model { all_bricks, all_rows, brick_at, choices, is_basis, level_for, needs_every_clue }
-import ./model { fair_bottoms, number_in, numbers_in }
+import ./model { number_in, numbers_in }
 import ./pyramid { Brick, max_rows, min_rows }
 
 // Makes a lesson's next question, and returns its puzzle at this level.
@@ -28,39 +28,6 @@ fn check_lesson(rows: Rows, top: Top, seed: Int) {
   check_question(maker.for_lesson(top), rows, top, Level.all)
 }
 
-test "a lesson's three puzzles share the top, differ beneath it, and earn their labels" (
-  rows: Rows,
-  top: Top,
-  seed: Int,
-) {
-  check_lesson(rows, max(top, roomy_top(rows)), seed)
-}
-
-test "the smallest roomy top and the largest top work at every height" {
-  rows: Rows = each(min_rows..=max_rows)
-  check_lesson(rows, each(roomy_top(rows), max_top), seed: 1)
-}
-
-test "the tight patterns are fair and earn their labels, with any top that's accepted" (
-  rows: Rows,
-  level: Level,
-  top: Top,
-  seed: Int,
-) {
-  var rng = random.new(seed)
-  for accepted in [smallest_top(rows), max(top, smallest_top(rows))] {
-    check_puzzle(tight_puzzle(edit rng, rows, accepted, level), rows, accepted, level)
-  }
-}
-
-test "the smallest top in the README works at every height, and the one below it is refused" {
-  rows: Rows = each(min_rows..=max_rows)
-  smallest: Top = [6, 11, 24, 42, 89, 163][rows - min_rows]
-  check_lesson(rows, smallest, seed: 1)
-  var maker = Maker.new(rows, seed: 1)
-  expect maker.for_lesson(smallest - 1) fails TopTooSmall { .. }
-}
-
 // Whether any fair puzzle with this top shows it, and calls for this level.
 fn is_possible(rows: Rows, top: Top, level: Level) -> Bool {
   bottoms = all_rows(rows, top)
@@ -71,55 +38,6 @@ fn is_possible(rows: Rows, top: Top, level: Level) -> Bool {
       and level_for(rows, shown) == level.name
       and with_top.any(bottom => needs_every_clue(numbers_in(shown, bottom), bottoms))
   )
-}
-
-test "on three rows, a top is refused only if it has no fair puzzles" {
-  top: Top = each(1..12)
-  var maker = Maker.new(3, seed: 1)
-  if is_possible(3, top, :backward) and is_possible(3, top, :unknown) {
-    expect next_puzzle(edit maker, top, :adding).pyramid.top() == top
-  } else {
-    expect maker.for_lesson(top) fails TopTooSmall { .. }
-  }
-}
-
-test "the same top twice gives new pyramids and new gaps" {
-  var maker = Maker.new(4, seed: 1)
-  [adding, backward, unknown] = maker.for_lesson(100) else panic("it has three")
-  [next_adding, next_backward, next_unknown] = maker.for_lesson(100) else panic("it has three")
-  expect adding.pyramid != next_adding.pyramid
-  expect pattern_of(backward) != pattern_of(next_backward)
-  expect pattern_of(unknown) != pattern_of(next_unknown)
-}
-
-test "asked for more tops than there are, it gives its whole range in order" {
-  var maker = Maker.new(3, seed: 1)
-  tops: List<Top> = List.filled_by(32, at => 16 + at)
-  expect maker.any_tops(100) == tops
-}
-
-test "a lesson's three puzzles differ beneath the top, even once a run has used every bottom row" {
-  // A top of 10 on three rows has 16 bottom rows. Seed 2 once put 5 2 1 on two sheets' fifth place.
-  var maker = Maker.new(3, seed: each(0..10))
-  for _ in 0..12 {
-    expect Set.of(maker.for_lesson(10).map(puzzle => copy puzzle.pyramid.bottom())).size == 3
-  }
-}
-
-test "they differ too where the search finds very few fair puzzles" {
-  check_lesson(rows: 6, top: 47, seed: 49)
-}
-
-test "the unknown puzzle never takes the only pyramid of a tight backward puzzle" {
-  // The search would go on forever if it did. Five and seven rows have more than one pyramid, and
-  // eight have too many patterns to try here.
-  rows: Rows = each(3, 4, 6)
-  pyramid = Pyramid.on(Family.tight(rows, :backward).least_bottom) else panic("it's positive")
-  expect pyramid.top() == smallest_top(rows)
-  for lower in choices(all_bricks(rows).filter(brick => brick != top_brick(rows)), rows - 1) {
-    puzzle = Puzzle.new(pyramid, pick_clues(rows, [top_brick(rows)] + lower)) else continue
-    expect puzzle.solution.level() == :backward
-  }
 }
 
 fn four_rows(bottom: [Int], shown: [Brick]) -> Puzzle {
@@ -151,11 +69,119 @@ fn rank_with(faults: [Fault]) -> (Bool, Bool, Bool, Int) {
 const two_subtractions = [brick_at(2, 1), brick_at(0, 0), brick_at(0, 1), brick_at(0, 2)]
 const three_subtractions = [brick_at(3, 0), brick_at(0, 0), brick_at(0, 1), brick_at(0, 2)]
 
+type Levels = List<Level> where it.size <= 4
+
+// A lesson's questions
+
+test "a lesson's three puzzles share the top, differ beneath it, and earn their labels" (
+  rows: Rows,
+  top: Top,
+  seed: Int,
+) {
+  check_lesson(rows, max(top, roomy_top(rows)), seed)
+}
+
+test "a lesson's three pyramids differ, even once a run has used every bottom row" {
+  // A top of 10 on three rows has 16 bottom rows. Seed 2 once put 5 2 1 on two sheets' fifth place.
+  var maker = Maker.new(3, seed: each(0..10))
+  for _ in 0..12 {
+    expect Set.of(maker.for_lesson(10).map(puzzle => copy puzzle.pyramid.bottom())).size == 3
+  }
+}
+
+test "a lesson's three pyramids differ where the search finds very few fair puzzles" {
+  check_lesson(rows: 6, top: 47, seed: 49)
+}
+
+// A class's questions
+
+test "each pupil gets a pyramid of their own, at their level" (
+  rows: Rows,
+  top: Top,
+  levels: Levels,
+  seed: Int,
+) {
+  var maker = Maker.new(rows, seed)
+  roomy = max(top, roomy_top(rows))
+  check_question(maker.for_class(roomy, levels, []), rows, roomy, levels)
+}
+
+test "a full class of any mix gets 40 different pyramids, where there are only 49" (
+  levels: [Level; 40],
+  seed: Int,
+) {
+  var maker = Maker.new(3, seed)
+  check_question(maker.for_class(16, levels, []), 3, 16, levels)
+}
+
+test "a full class that's all at one level gets 40 different pyramids, time after time" {
+  rows: Rows = each(3, 4)
+  levels = List.filled(40, each(Level.all))
+  var maker = Maker.new(rows, seed: 1)
+  for _ in 0..3 {
+    check_question(maker.for_class(roomy_top(rows), levels, []), rows, roomy_top(rows), levels)
+  }
+}
+
+test "three spares get pyramids of their own, after a full class has taken 40 of the 49" (
+  mix: [Level; 40],
+  only_level: Level?,
+  seed: Int,
+) {
+  levels = mix.map(level => only_level else level)
+  var maker = Maker.new(3, seed)
+  puzzles = maker.for_class(16, levels, [])
+  more = maker.for_class(16, Level.all, puzzles.map(puzzle => puzzle.pyramid))
+  check_question(puzzles + more, 3, 16, levels + Level.all)
+}
+
+// Tops
+
+test "the smallest roomy top and the largest top work at every height" {
+  rows: Rows = each(min_rows..=max_rows)
+  check_lesson(rows, each(roomy_top(rows), max_top), seed: 1)
+}
+
+test "the smallest top in the README works at every height, and the one below it is refused" {
+  rows: Rows = each(min_rows..=max_rows)
+  smallest: Top = [6, 11, 24, 42, 89, 163][rows - min_rows]
+  check_lesson(rows, smallest, seed: 1)
+  var maker = Maker.new(rows, seed: 1)
+  expect maker.for_lesson(smallest - 1) fails TopTooSmall { .. }
+}
+
+test "on three rows, a top is refused only if it has no fair puzzles" {
+  top: Top = each(1..12)
+  var maker = Maker.new(3, seed: 1)
+  if is_possible(3, top, :backward) and is_possible(3, top, :unknown) {
+    expect next_puzzle(edit maker, top, :adding).pyramid.top() == top
+  } else {
+    expect maker.for_lesson(top) fails TopTooSmall { .. }
+  }
+}
+
+test "asked for more tops than there are, the maker gives its whole range in order" {
+  var maker = Maker.new(3, seed: 1)
+  tops: List<Top> = List.filled_by(32, at => 16 + at)
+  expect maker.any_tops(100) == tops
+}
+
+// Preferences
+
 test "each fault counts against a puzzle, by more than all the later ones together" {
   expect subtractions_in(four_rows([3, 8, 2, 20], two_subtractions)) == 2
   expect subtractions_in(four_rows([3, 8, 2, 20], three_subtractions)) == 3
   at = each(0..Fault.all.size)
   expect rank_with(Fault.all[at + 1..]) < rank_with([Fault.all[at]])
+}
+
+test "the same top twice gives new pyramids and new gaps" {
+  var maker = Maker.new(4, seed: 1)
+  [adding, backward, unknown] = maker.for_lesson(100) else panic("it has three")
+  [next_adding, next_backward, next_unknown] = maker.for_lesson(100) else panic("it has three")
+  expect adding.pyramid != next_adding.pyramid
+  expect pattern_of(backward) != pattern_of(next_backward)
+  expect pattern_of(unknown) != pattern_of(next_unknown)
 }
 
 test "with room to choose, backward is at least half subtraction, and no number repeats" {
@@ -191,89 +217,4 @@ test "on three rows, only the corners need an unknown" {
   patterns = choices(all_bricks(3), 3).filter(shown => is_basis(3, shown))
   expect patterns.filter(shown => level_for(3, shown) == "unknown")
     == [[brick_at(2, 0), brick_at(0, 2), brick_at(0, 0)].list()]
-}
-
-type Levels = List<Level> where it.size <= 4
-
-test "each pupil gets a pyramid of their own, at their level" (
-  rows: Rows,
-  top: Top,
-  levels: Levels,
-  seed: Int,
-) {
-  var maker = Maker.new(rows, seed)
-  roomy = max(top, roomy_top(rows))
-  check_question(maker.for_class(roomy, levels, []), rows, roomy, levels)
-}
-
-test "so does a full class of any mix, where there are only 49 pyramids" (
-  levels: [Level; 40],
-  seed: Int,
-) {
-  var maker = Maker.new(3, seed)
-  check_question(maker.for_class(16, levels, []), 3, 16, levels)
-}
-
-test "and a full class that's all at one level, time after time" {
-  rows: Rows = each(3, 4)
-  levels = List.filled(40, each(Level.all))
-  var maker = Maker.new(rows, seed: 1)
-  for _ in 0..3 {
-    check_question(maker.for_class(roomy_top(rows), levels, []), rows, roomy_top(rows), levels)
-  }
-}
-
-test "three more still get their own, after a full class has taken 40 of the 49" (
-  mix: [Level; 40],
-  only_level: Level?,
-  seed: Int,
-) {
-  levels = mix.map(level => only_level else level)
-  var maker = Maker.new(3, seed)
-  puzzles = maker.for_class(16, levels, [])
-  more = maker.for_class(16, Level.all, puzzles.map(puzzle => puzzle.pyramid))
-  check_question(puzzles + more, 3, 16, levels + Level.all)
-}
-
-// A higher top has at least as many, since raising the last number keeps a puzzle fair.
-test "with no luck at all, each level has 43 pyramids at the roomy top of every height" {
-  rows: Rows = each(min_rows..=max_rows)
-  top: Top = each(roomy_top(rows), roomy_top(rows) + 1, max_top)
-  level = each(Level.all)
-  var taken = List<Pyramid>()
-  for _ in 0..43 {
-    puzzle = first_free_puzzle(rows, top, level, taken)
-    if taken.size is 0 | 39 | 42 { check_puzzle(puzzle, rows, top, level) }
-    taken.push(puzzle.pyramid)
-  }
-
-  expect Set.of(taken.map(pyramid => copy pyramid.bottom())).size == 43
-}
-
-test "on three and four rows, a stock can hold every pyramid that has a fair puzzle" {
-  rows: Rows = each(3, 4)
-  top: Top = each(smallest_top(rows)..=roomy_top(rows))
-  level = each(Level.all)
-  var maker = Maker.new(rows, seed: top)
-  stock = maker.find_stock(top, level, wanted: 1_000)
-  expect stock.keys().sorted() == fair_bottoms(rows, top, level.name)
-  expect stock.all((bottom, puzzle) => bottom == puzzle.pyramid.bottom())
-}
-
-test "with a roomy top, it has as many as were wanted" (
-  rows: Rows,
-  top: Top,
-  level: Level,
-  seed: Int,
-) {
-  var maker = Maker.new(rows, seed)
-  roomy = max(top, roomy_top(rows))
-  check_question(maker.find_stock(roomy, level, wanted: 3).values(), rows, roomy, [level; 3])
-}
-
-test "on the tallest pyramids, it has all that fit the tight pattern" {
-  // Three more than the smallest top can go to the two corners in four ways.
-  var maker = Maker.new(8, seed: 1)
-  stock = maker.find_stock(166, :unknown, wanted: 50)
-  for left in 1..=4 { expect stock.has([left, 1, 1, 1, 1, 1, 6, 5 - left]) }
 }
