@@ -53,6 +53,39 @@ test "a bad list exits with 2 before its tops are judged, and touches nothing" w
   })
 }
 
+test "a name of 41 characters is refused by its line, counting the heading and an empty row"
+    with scenarios {
+  longest = "Maximiliana Wolkowiak-Featherstonehaughe"
+  with_tool(() => {
+    write_file("long.csv", "Name,Level\n,\n{longest},adding\n{longest}s,adding\n")
+    expect run_command("100 --class long.csv --seed 1") == CommandResult {
+      exit_code: 2,
+      stderr: "pyramids: line 4 of the class list: the name has more than 40 characters\n",
+    }
+  })
+}
+
+test "names that are nearly alike, or like a spare's, each get a sheet" with scenarios {
+  list = """
+    Ada, adding
+    ada, adding
+    ,
+    Ada,7B,backward
+    "Bob" Smith "Jr", unknown
+    Bob" Smith "Jr, unknown
+    Spare 1, unknown
+
+    """
+  pupils = "6 (adding 2, backward 1, unknown 3)"
+  with_tool(() => {
+    write_file("alike.txt", list)
+    expect run_command("100 --class alike.txt --spares --seed 1")
+      == CommandResult { stdout: class_listing("100", 1, pupils, 1, has_spares: true) }
+    expect owners_in("sheets/class.html").join("|")
+      == `Ada|ada|Ada,7B|"Bob" Smith "Jr"|Bob" Smith "Jr|Spare 1|Spare 2|Spare 3|Spare 4`
+  })
+}
+
 test "a quoted line's name is compared, counted and shown as it would be if typed" with scenarios {
   longest = `Maximiliana "Maxi" Wolkowiak-Featherston`
   with_tool(() => {

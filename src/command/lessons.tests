@@ -1,6 +1,6 @@
 // The command's options, and the lessons that it saves.
 import server/scenarios { CommandResult, read_file, run_command }
-import ../main { saved, tops_on, with_tool }
+import ../main { lesson_listing, saved, tops_on, with_tool }
 import ../model { brick_at }
 import ../pyramid { Rows }
 import ../reader { read_pyramids }
@@ -59,6 +59,31 @@ test "tops that don't fit go on further pages" with scenarios {
   })
 }
 
+test "seed 7 picks the same six tops for three rows" with scenarios {
+  with_tool(() => {
+    expect run_command("--rows 3 --seed 7")
+      == CommandResult { stdout: lesson_listing("19 25 38 43 44 47", 7, "sheets", 1) }
+  })
+}
+
+test "a top with four digits leaves room for fewer pyramids on a page" with scenarios {
+  with_tool(() => {
+    expect run_command("998 999 1000 --seed 1")
+      == CommandResult { stdout: lesson_listing("998 999 1000", 1, "sheets", 2) }
+    expect run_command("997 998 999 --seed 1") == CommandResult {
+      stdout: lesson_listing("997 998 999", 1, "sheets", 1) + "Old pages removed: 6\n",
+    }
+  })
+}
+
+test "the largest and smallest tops of eight rows are saved, in a new nested folder"
+    with scenarios {
+  with_tool(() => {
+    expect run_command("1000000 163 -r 8 --seed 1 --out term/friday")
+      == CommandResult { stdout: lesson_listing("1000000 163", 1, "term/friday", 2) }
+  })
+}
+
 test "of three empty bricks, the one that leads to an equation is marked x" with scenarios {
   with_tool(() => {
     expect run_command("40 --rows 3 --seed 2").exit_code == 0
@@ -91,10 +116,12 @@ test "a round top that leaves little room, but has fair puzzles, isn't refused" 
 test "bad options exit with 2, and a folder that can't be made with 3" with scenarios {
   with_tool(() => {
     for arguments in ["0", "-5", "1000001", "ten", "--rows 2", "--rows 9", "--paper a3"] {
-      expect run_command(arguments).exit_code == 2
+      result = run_command(arguments)
+      expect result.exit_code == 2 and result.stdout == "" and result.stderr.contains("pyramids")
     }
 
-    expect run_command("--out notes.txt").exit_code == 3
+    blocked = run_command("100 --seed 1 --out notes.txt")
+    expect blocked.exit_code == 3 and blocked.stdout == "" and blocked.stderr.contains("notes.txt")
     expect run_command("--help").stdout.contains("usage")
   })
 }
