@@ -140,6 +140,8 @@ that no second pyramid fits the revealed bricks.
 **It's checked on every run** that no revealed brick follows from the others, and that each pyramid
 has the top that was asked for. There's a proof that those checks can't be skipped.
 
+**It's only tested** that the elimination that picks the clues is right.
+
 ### Every puzzle is at its sheet's level
 
 **It's proved** that a page is only given puzzles at its level. An adding puzzle can be finished by
@@ -204,9 +206,9 @@ class sets in Chromium, and checks that each page takes one side of the paper.
 
 ### Your own files are safe
 
-**It's proved** that a refused run changes no file, and that a run removes only files that were
-found to be old pages. It does so only once the check for blocked names has passed, and it saves no
-page before that's done, or if a removal fails.
+**It's proved** that a run whose tops or list are refused changes no file, and that a run removes
+only files that were found to be old pages. It does so only once the check for blocked names has
+passed. It saves no page until they're cleared out, and none if a removal fails.
 
 **It's only tested** that old pages and blocked names are found rightly, and that saving leaves your
 other files alone. So is what happens after a failed save, a kill or a power cut: the folder never

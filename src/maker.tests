@@ -50,7 +50,7 @@ fn subtractions_in(puzzle: Puzzle) -> Int {
 }
 
 // What can be wrong with a backward puzzle, in the order that NOTES.md gives.
-type Fault = used_bottom | mostly_adding | used_gaps | repeated_number
+type Fault = used_bottom | mostly_adding | used_pattern | repeated_number
 
 // How the search ranks a puzzle that has just these faults.
 fn rank_with(faults: [Fault]) -> (Bool, Bool, Bool, Int) {
@@ -61,7 +61,7 @@ fn rank_with(faults: [Fault]) -> (Bool, Bool, Bool, Int) {
   )
   var maker = Maker.new(4, seed: 1)
   if faults.has(:used_bottom) { maker.used_bottoms.add(bottom.list()) }
-  if faults.has(:used_gaps) { maker.used_patterns.add(pattern_of(puzzle)) }
+  if faults.has(:used_pattern) { maker.used_patterns.add(pattern_of(puzzle)) }
   maker.dullness(puzzle)
 }
 
@@ -175,7 +175,7 @@ test "each fault counts against a puzzle, by more than all the later ones togeth
   expect rank_with(Fault.all[at + 1..]) < rank_with([Fault.all[at]])
 }
 
-test "the same top twice gives new pyramids and new gaps" {
+test "the same top twice gives new pyramids and new patterns of clues" {
   var maker = Maker.new(4, seed: 1)
   [adding, backward, unknown] = maker.for_lesson(100) else panic("it has three")
   [next_adding, next_backward, next_unknown] = maker.for_lesson(100) else panic("it has three")
@@ -206,7 +206,7 @@ test "a run uses no bottom row twice while there are plenty" {
   expect bottoms.size == 18
 }
 
-test "a run uses no pattern of gaps twice while there are plenty" {
+test "a run uses no pattern of clues twice while there are plenty" {
   // Four rows have 48 backward patterns that show the top.
   var maker = Maker.new(4, seed: each(0..5))
   patterns = List.filled_by(12, _ => pattern_of(next_puzzle(edit maker, 500, :backward)))

@@ -1,5 +1,6 @@
 // Replaces the pyramids that a sheet has twice. This comes after the search and isn't part of it,
 // so a seed that gave no repeats still gives the puzzles that teachers have already printed.
+// A stock draws random numbers, so other seeds depend on the order in which repeats are replaced.
 import ./maker { Maker, Stock, Top, is_made_for, is_question_for, is_stock_of }
 import ./maker { max_sheets, shortlist_size }
 import ./puzzle { Puzzle }

@@ -3,7 +3,6 @@ import server/scenarios { CommandResult, check_concurrent, power_loss, read_file
 import server/scenarios { set_disk_fault, write_file }
 import ../class_list { numbered_pupils }
 import ../main { lesson_listing, saved, sheets_folder, tops_on, with_tool }
-import ../model
 import ../page { Paper }
 
 // Few enough that runs and the teacher often want the same name.
